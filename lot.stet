@@ -1,0 +1,50 @@
+// One delivery, and the count of where its units are.
+
+// Lots are numbered from 0, in the order that they were added to their bag.
+pub type LotId = distinct Int
+
+// A number of units. Nothing in a bag is ever negative.
+pub type Units = Int where it >= 0
+
+// Says where the units of a lot, or of all the lots under a key, are now. A unit that has been
+// returned counts as held again, and no longer as withdrawn.
+pub type Counts {
+  pub readonly received: Units = 0,
+  pub readonly held: Units = 0,
+  pub readonly withdrawn: Units = 0,
+  pub readonly discarded: Units = 0,
+}
+  // No unit appears or vanishes.
+  claim @held + @withdrawn + @discarded == @received
+
+Counts is Equal
+
+internal fn Counts.empty() -> Counts { Counts {} }
+
+internal fn Counts.receive(edit self, units: Units) {
+  @received += units
+  @held += units
+}
+
+pub type Lot<K: Owned, Data: Owned, Time: Plain + Ordered> {
+  pub readonly id: LotId,
+  pub readonly key: K,
+  pub readonly data: Data,
+  pub readonly arrived: Time,
+  pub readonly expires: Time?,
+  pub readonly counts: Counts,
+}
+
+internal fn Lot.new(
+  id: LotId,
+  take key: K,
+  units: Units,
+  take data: Data,
+  arrived: Time,
+  expires: Time?,
+) -> Lot<K, Data, Time> {
+  Lot { id, key, data, arrived, expires, counts: Counts { received: units, held: units } }
+}
+
+// A lot is expired from the very time of its expiry.
+pub fn Lot.is_expired(self, now: Time) -> Bool { @expires is some(expiry) and expiry <= now }

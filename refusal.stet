@@ -1,0 +1,14 @@
+// The reasons for which a bag refuses a call. A call that's refused changes nothing.
+
+pub type Refusal<K: Owned> =
+  | negative_quantity(Int)
+  | too_many_units(K)  // The units ever received under this key would no longer fit in an Int.
+
+Refusal<K: Owned + Shown> is Shown {
+  fn text(self) -> Text {
+    match self {
+      :negative_quantity(quantity) => "a quantity can't be negative, but this one is {quantity}"
+      :too_many_units(key) => "the units received of {key} would no longer fit in an Int"
+    }
+  }
+}
