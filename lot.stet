@@ -26,6 +26,11 @@ internal fn Counts.receive(edit self, units: Units) {
   @held += units
 }
 
+internal fn Counts.withdraw(edit self, units: Units) {
+  @held -= units
+  @withdrawn += units
+}
+
 pub type Lot<K: Owned, Data: Owned, Time: Plain + Ordered> {
   pub readonly id: LotId,
   pub readonly key: K,
@@ -48,3 +53,5 @@ internal fn Lot.new(
 
 // A lot is expired from the very time of its expiry.
 pub fn Lot.is_expired(self, now: Time) -> Bool { @expires is some(expiry) and expiry <= now }
+
+internal fn Lot.withdraw(edit self, units: Units) { @counts.withdraw(units) }

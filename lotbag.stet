@@ -2,23 +2,33 @@
 
 pub module
 
-import ./lot as lots
-import ./refusal
+import ./ledger { Ledger }
+import ./lot as lot_types
+import ./plan as plan_types { plan }
+import ./receipt as receipt_types
+import ./refusal as refusal_types
+import ./shelf as shelf_types { Shelf }
 
-pub type LotId = lots.LotId
-pub type Units = lots.Units
-pub type Counts = lots.Counts
-pub type Lot<K: Owned, Data: Owned, Time: Plain + Ordered> = lots.Lot<K, Data, Time>
-pub type Refusal<K: Owned> = refusal.Refusal<K>
+pub type LotId = lot_types.LotId
+pub type Units = lot_types.Units
+pub type Counts = lot_types.Counts
+pub type Lot<K: Owned, Data: Owned, Time: Plain + Ordered> = lot_types.Lot<K, Data, Time>
+pub type Order = shelf_types.Order
+pub type Need<K: Owned> = plan_types.Need<K>
+pub type ReceiptId = receipt_types.ReceiptId
+pub type Line<K: Owned> = receipt_types.Line<K>
+pub type Receipt<K: Owned, Time: Plain> = receipt_types.Receipt<K, Time>
+pub type Refusal<K: Owned> = refusal_types.Refusal<K>
+pub type Shortage<K: Owned> = refusal_types.Shortage<K>
 
 // K is what things are counted by, and Data is whatever you keep about each lot. The bag has no
 // clock, so Time is whatever you tell the time by, such as a Moment, a time.Date or a game's turn.
 pub type Bag<K: Key + Copy + Owned, Data: Owned = (), Time: Plain + Key + Ordered = Moment> {
-  lots: List<Lot<K, Data, Time>>,
-  totals: Map<K, Counts>,
+  ledger: Ledger<K, Data, Time>,
+  shelves: Map<K, Shelf<Time>>,
 }
 
-pub fn Bag.new() -> Bag<K, Data, Time> { Bag { lots: [], totals: Map() } }
+pub fn Bag.new() -> Bag<K, Data, Time> { Bag { ledger: Ledger.new(), shelves: Map() } }
 
 // Adds a lot under a key. A lot with no expiry keeps forever.
 pub fn Bag.add(
@@ -32,19 +42,69 @@ pub fn Bag.add(
   units = Units.of(quantity) else fail :negative_quantity(quantity)
   if units > Int.max_value() - @counts(key).received { fail :too_many_units(key) }
 
-  id = LotId(@lots.size)
-  @totals.get_or_insert(key, Counts.empty()).receive(units)
-  @lots.push(Lot.new(id, key, units, data, arrived, expires))
+  id = @ledger.add(key, units, data, arrived, expires)
+  edit shelf = @shelves.get_or_insert(key, Shelf.new())
+  shelf.counts.receive(units)
+  shelf.refile(@ledger.lots[Int(id)])
   id
 }
 
-pub fn Bag.lot(self, id: LotId) -> read Lot<K, Data, Time>? { @lots.get(Int(id)) }
+// Withdraws units of one key, from lots that aren't expired at `now`. The note goes on the receipt.
+pub fn Bag.withdraw(
+  edit self,
+  key: K,
+  quantity: Int,
+  now: Time,
+  note: Str = "",
+  order: Order = :oldest,
+) -> ignorable Receipt<K, Time> fails Refusal<K> {
+  lines = plan(Need { key, quantity, order }, @ledger.lots, @shelves, now)
+  id = @ledger.withdraw(lines, now, note)
+  receipt = @ledger.receipts[Int(id)]
+  for line in receipt.lines {
+    edit shelf = @shelves[line.key]
+    shelf.counts.withdraw(line.taken)
+    shelf.refile(@ledger.lots[Int(line.lot)])
+  }
+
+  receipt
+}
+
+pub fn Bag.lot(self, id: LotId) -> read Lot<K, Data, Time>? { @ledger.lots.get(Int(id)) }
+
+// The lots under a key that hold units, even expired ones, in the order that they'd be used.
+pub fn Bag.lots(self, key: K, order: Order = :oldest) -> List<read Lot<K, Data, Time>> {
+  from self
+
+  var lots = List<read Lot<K, Data, Time>>()
+  shelf = @shelves.get(key) else return lots
+  for entry in shelf.queue(order).iter() { lots.push(@ledger.lots[Int(entry.value)]) }
+  lots
+}
 
 // Every lot that was ever added, even those that are now empty, in the order of their ids.
-pub fn Bag.all_lots(self) -> [Lot<K, Data, Time>] { @lots }
+pub fn Bag.all_lots(self) -> [Lot<K, Data, Time>] { @ledger.lots }
 
 // Every key that has ever had a lot, in the order that they first did.
-pub fn Bag.keys(self) -> List<K> { @totals.keys() }
+pub fn Bag.keys(self) -> List<K> { @shelves.keys() }
 
-// The counts of all the lots under a key, added up.
-pub fn Bag.counts(self, key: K) -> Counts { @totals.get(key) else Counts.empty() }
+// The counts of all the lots under a key, added up. Expired units are among those held.
+pub fn Bag.counts(self, key: K) -> Counts { @shelves.get(key)?.counts else Counts.empty() }
+
+// The most that could be withdrawn under a key at `now`.
+pub fn Bag.available(self, key: K, now: Time) -> Int {
+  shelf = @shelves.get(key) else return 0
+  var available: Int = shelf.counts.held
+  for entry in shelf.queue(:earliest_expiry).iter() {
+    lot = @ledger.lots[Int(entry.value)]
+    if not lot.is_expired(now) { break }
+    available -= lot.counts.held
+  }
+
+  available
+}
+
+pub fn Bag.receipt(self, id: ReceiptId) -> read Receipt<K, Time>? { @ledger.receipts.get(Int(id)) }
+
+// Every receipt that was ever issued, in the order of their ids.
+pub fn Bag.all_receipts(self) -> [Receipt<K, Time>] { @ledger.receipts }

@@ -37,3 +37,72 @@ test "a quantity that's negative, or too large to count, adds nothing" {
   pantry.add("sand", Int.max_value(), "", arrived: 1)
   expect pantry.all_lots().size == 3
 }
+
+// Four lots of milk, which were added in neither the order of their arrival nor of their expiry.
+fn dairy() -> Pantry {
+  var pantry = Pantry.new()
+  pantry.add("milk", 4, "b", arrived: 2, expires: 10)
+  pantry.add("milk", 3, "a", arrived: 1, expires: 20)
+  pantry.add("milk", 2, "dried", arrived: 0)
+  pantry.add("milk", 5, "c", arrived: 3, expires: 15)
+  pantry
+}
+
+// Each line's lot by its label, with the units taken, as in "a:3 b:1".
+fn items(pantry: Pantry, lines: [Line<Text>]) -> Text {
+  lines.map(line => "{pantry.all_lots()[Int(line.lot)].data}:{line.taken}").join(" ")
+}
+
+test "the oldest lots go first, and the receipt itemizes them" {
+  var pantry = dairy()
+  receipt = pantry.withdraw("milk", 6, now: 5, note: "custard")
+  expect items(pantry, receipt.lines) == "dried:2 a:3 b:1"
+  expect receipt.at == 5 and receipt.note == "custard" and pantry.receipt(receipt.id) == receipt
+  expect split(pantry.counts("milk")) == (8, 6, 0)
+  expect pantry.lots("milk").map(lot => (copy lot.data, Int(lot.counts.held)))
+    == [("b", 3), ("c", 5)]
+}
+
+test "by expiry, lots that never expire go last" {
+  var pantry = dairy()
+  receipt = pantry.withdraw("milk", 13, now: 5, order: :earliest_expiry)
+  expect items(pantry, receipt.lines) == "b:4 c:5 a:3 dried:1"
+}
+
+test "ties go to the earlier arrival, and then to the lot that was added first" {
+  var pantry = Pantry.new()
+  pantry.add("egg", 1, "late", arrived: 2, expires: 9)
+  pantry.add("egg", 1, "first", arrived: 1, expires: 9)
+  pantry.add("egg", 1, "second", arrived: 1, expires: 9)
+  receipt = pantry.withdraw("egg", 3, now: 2, order: each(Order.all))
+  expect items(pantry, receipt.lines) == "first:1 second:1 late:1"
+}
+
+test "an expired lot is passed over, though it's still held" {
+  var pantry = dairy()
+  order = each(Order.all)
+  expect pantry.available("milk", 9) == 14 and pantry.available("milk", 15) == 5
+  expect pantry.withdraw("milk", 6, now: 15, order: order) fails :not_enough(Shortage {
+    key: "milk",
+    wanted: 6,
+    available: 5,
+  })
+
+  receipt = pantry.withdraw("milk", 5, now: 15, order: order)
+  expect items(pantry, receipt.lines)
+    == if order == :oldest { "dried:2 a:3" } else { "a:3 dried:2" }
+  expect pantry.counts("milk").held == 9 and pantry.available("milk", 15) == 0
+}
+
+test "none of anything can be withdrawn, but not less" {
+  var pantry = dairy()
+  expect pantry.withdraw("gold", 0, now: 5).lines.is_empty()
+  expect pantry.withdraw("gold", 1, now: 5) fails :not_enough(Shortage {
+    key: "gold",
+    wanted: 1,
+    available: 0,
+  })
+
+  expect pantry.withdraw("milk", -1, now: 5) fails :negative_quantity(-1)
+  expect pantry.all_receipts().size == 1
+}

@@ -3,12 +3,18 @@
 pub type Refusal<K: Owned> =
   | negative_quantity(Int)
   | too_many_units(K)  // The units ever received under this key would no longer fit in an Int.
+  | not_enough(Shortage<K>)
+
+// `available` is the most that could have been withdrawn.
+pub data Shortage<K: Owned> { key: K, wanted: Int, available: Int }
 
 Refusal<K: Owned + Shown> is Shown {
   fn text(self) -> Text {
     match self {
       :negative_quantity(quantity) => "a quantity can't be negative, but this one is {quantity}"
       :too_many_units(key) => "the units received of {key} would no longer fit in an Int"
+      :not_enough(short) =>
+        "not enough {short.key}: {short.wanted} wanted, {short.available} available"
     }
   }
 }
