@@ -58,8 +58,17 @@ pub fn Bag.withdraw(
   note: Str = "",
   order: Order = :oldest,
 ) -> ignorable Receipt<K, Time> fails Refusal<K> {
-  lines = plan(Need { key, quantity, order }, @ledger.lots, @shelves, now)
-  id = @ledger.withdraw(lines, now, note)
+  @withdraw_all([Need { key, quantity, order }], now, note)
+}
+
+// Meets all of the needs, on one receipt, or takes nothing. They're served in the order given.
+pub fn Bag.withdraw_all(
+  edit self,
+  needs: [Need<K>],
+  now: Time,
+  note: Str = "",
+) -> ignorable Receipt<K, Time> fails Refusal<K> {
+  id = @ledger.withdraw(@preview(needs, now), now, note)
   receipt = @ledger.receipts[Int(id)]
   for line in receipt.lines {
     edit shelf = @shelves[line.key]
@@ -68,6 +77,11 @@ pub fn Bag.withdraw(
   }
 
   receipt
+}
+
+// Returns the lines that `withdraw_all` would put on its receipt, or fails as it would.
+pub fn Bag.preview(self, needs: [Need<K>], now: Time) -> List<Line<K>> fails Refusal<K> {
+  plan(needs, @ledger.lots, @shelves, now)
 }
 
 pub fn Bag.lot(self, id: LotId) -> read Lot<K, Data, Time>? { @ledger.lots.get(Int(id)) }

@@ -83,6 +83,7 @@ test "an expired lot is passed over, though it's still held" {
   order = each(Order.all)
   expect pantry.available("milk", 9) == 14 and pantry.available("milk", 15) == 5
   expect pantry.withdraw("milk", 6, now: 15, order: order) fails :not_enough(Shortage {
+    need: 0,
     key: "milk",
     wanted: 6,
     available: 5,
@@ -98,6 +99,7 @@ test "none of anything can be withdrawn, but not less" {
   var pantry = dairy()
   expect pantry.withdraw("gold", 0, now: 5).lines.is_empty()
   expect pantry.withdraw("gold", 1, now: 5) fails :not_enough(Shortage {
+    need: 0,
     key: "gold",
     wanted: 1,
     available: 0,
@@ -105,4 +107,48 @@ test "none of anything can be withdrawn, but not less" {
 
   expect pantry.withdraw("milk", -1, now: 5) fails :negative_quantity(-1)
   expect pantry.all_receipts().size == 1
+}
+
+test "a withdrawal across keys comes on one receipt, as its preview said" {
+  var pantry = dairy()
+  pantry.add("egg", 6, "brown", arrived: 1)
+  needs: List<Need<Text>> = [
+    Need { key: "egg", quantity: 2 },
+    Need { key: "milk", quantity: 5, order: :earliest_expiry },
+  ]
+
+  preview = pantry.preview(needs, now: 5)
+  receipt = pantry.withdraw_all(needs, now: 5)
+  expect items(pantry, receipt.lines) == "brown:2 b:4 c:1" and receipt.lines == preview
+  expect receipt.lines.map(line => line.need) == [0, 1, 1]
+  expect pantry.counts("egg").held == 4 and pantry.counts("milk").held == 9
+}
+
+test "if one key is short, nothing is taken from any" {
+  var pantry = dairy()
+  pantry.add("egg", 1, "brown", arrived: 1)
+  needs: List<Need<Text>> = [Need { key: "milk", quantity: 5 }, Need { key: "egg", quantity: 2 }]
+  expect pantry.withdraw_all(needs, now: 5) fails :not_enough(Shortage {
+    need: 1,
+    key: "egg",
+    wanted: 2,
+    available: 1,
+  })
+
+  expect split(pantry.counts("milk")) == (14, 0, 0) and pantry.all_receipts().is_empty()
+}
+
+test "two needs of one key can't be given the same units" {
+  var pantry = dairy()
+  eight = Need<Text> { key: "milk", quantity: 8 }
+  expect pantry.withdraw_all([eight, eight], now: 5) fails :not_enough(Shortage {
+    need: 1,
+    key: "milk",
+    wanted: 8,
+    available: 6,
+  })
+
+  receipt = pantry.withdraw_all([eight, Need { ..eight, quantity: 6 }], now: 5)
+  expect items(pantry, receipt.lines) == "dried:2 a:3 b:3 b:1 c:5"
+  expect pantry.lots("milk").is_empty()
 }

@@ -5,8 +5,13 @@ import ./lot { LotId, Units }
 // Receipts are numbered from 0, in the order that their bag issued them.
 pub type ReceiptId = distinct Int
 
-// The units that were taken from one lot.
-pub data Line<K: Owned> { key: K, lot: LotId, taken: Units }
+// The units that were taken from one lot, for one need.
+pub data Line<K: Owned> {
+  need: Int,  // The need's position in the withdrawal, from 0.
+  key: K,
+  lot: LotId,
+  taken: Units,
+}
 
 pub data Receipt<K: Owned, Time: Plain> {
   id: ReceiptId,

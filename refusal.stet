@@ -5,8 +5,13 @@ pub type Refusal<K: Owned> =
   | too_many_units(K)  // The units ever received under this key would no longer fit in an Int.
   | not_enough(Shortage<K>)
 
-// `available` is the most that could have been withdrawn.
-pub data Shortage<K: Owned> { key: K, wanted: Int, available: Int }
+// The first need of a withdrawal that couldn't be met.
+pub data Shortage<K: Owned> {
+  need: Int,  // Its position in the withdrawal, from 0.
+  key: K,
+  wanted: Int,
+  available: Int,  // The most that it could have had, after the needs before it.
+}
 
 Refusal<K: Owned + Shown> is Shown {
   fn text(self) -> Text {
