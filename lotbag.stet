@@ -14,6 +14,7 @@ pub type Units = lot_types.Units
 pub type Counts = lot_types.Counts
 pub type Lot<K: Owned, Data: Owned, Time: Plain + Ordered> = lot_types.Lot<K, Data, Time>
 pub type Order = shelf_types.Order
+pub type Choice = plan_types.Choice
 pub type Need<K: Owned> = plan_types.Need<K>
 pub type ReceiptId = receipt_types.ReceiptId
 pub type Line<K: Owned> = receipt_types.Line<K>
@@ -49,7 +50,8 @@ pub fn Bag.add(
   id
 }
 
-// Withdraws units of one key, from lots that aren't expired at `now`. The note goes on the receipt.
+// Withdraws units of one key, from lots that aren't expired at `now`. The note goes on the receipt,
+// and the options after it are those of a Need.
 pub fn Bag.withdraw(
   edit self,
   key: K,
@@ -57,8 +59,10 @@ pub fn Bag.withdraw(
   now: Time,
   note: Str = "",
   order: Order = :oldest,
+  single_lot: Bool = false,
+  take choice: Choice = :any_lot,
 ) -> ignorable Receipt<K, Time> fails Refusal<K> {
-  @withdraw_all([Need { key, quantity, order }], now, note)
+  @withdraw_all([Need { key, quantity, order, single_lot, choice }], now, note)
 }
 
 // Meets all of the needs, on one receipt, or takes nothing. They're served in the order given.

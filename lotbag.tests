@@ -152,3 +152,66 @@ test "two needs of one key can't be given the same units" {
   expect items(pantry, receipt.lines) == "dried:2 a:3 b:3 b:1 c:5"
   expect pantry.lots("milk").is_empty()
 }
+
+test "a single lot is the first in order that has enough" {
+  var pantry = dairy()
+  oldest = pantry.withdraw("milk", 3, now: 5, single_lot: true)
+  soonest = pantry.withdraw("milk", 2, now: 5, order: :earliest_expiry, single_lot: true)
+  expect items(pantry, oldest.lines) == "a:3" and items(pantry, soonest.lines) == "b:2"
+}
+
+test "a need for a single lot is never split, or met from an expired one" {
+  var pantry = dairy()
+  expect pantry.withdraw("milk", 4, now: 15, single_lot: true) fails :no_lot_large_enough(Shortage {
+    wanted: 4,
+    available: 3,
+    ..,
+  })
+}
+
+// The ids of the lots of `dairy`.
+const lot_b = LotId(0)
+const lot_a = LotId(1)
+const lot_c = LotId(3)
+
+test "preferred lots go first, once each, and then the others in order" {
+  var pantry = dairy()
+  receipt = pantry.withdraw("milk", 13, now: 5, choice: :preferring([lot_c, lot_a, lot_c]))
+  expect items(pantry, receipt.lines) == "c:5 a:3 dried:2 b:3"
+}
+
+test "a preference can be worked out from the lots' data" {
+  var pantry = dairy()
+  ranked = pantry.lots("milk").sorted_by(lot => lot.data[..]).map(lot => lot.id)
+  receipt = pantry.withdraw("milk", 8, now: 5, choice: :preferring(ranked))
+  expect items(pantry, receipt.lines) == "a:3 b:4 c:1"
+}
+
+test "preferring an expired lot doesn't get it chosen" {
+  var pantry = dairy()
+  receipt = pantry.withdraw("milk", 1, now: 10, choice: :preferring([lot_b]))
+  expect items(pantry, receipt.lines) == "dried:1"
+  expect pantry.withdraw("milk", 1, now: 10, choice: :only([lot_b])) fails :not_enough(Shortage {
+    available: 0,
+    ..,
+  })
+}
+
+test "a need can rule out the lots that it doesn't list" {
+  var pantry = dairy()
+  expect pantry.withdraw("milk", 8, now: 5, choice: :only([lot_b, lot_a])) fails :not_enough(
+    Shortage { available: 7, .. }
+  )
+  receipt = pantry.withdraw("milk", 4, now: 5, single_lot: true, choice: :only([lot_a, lot_c]))
+  expect items(pantry, receipt.lines) == "c:4"
+}
+
+test "a wrong lot in a list is refused, even if it wouldn't be needed" {
+  var pantry = dairy()
+  egg = pantry.add("egg", 6, "brown", arrived: 1)
+  expect pantry.withdraw("milk", 1, now: 5, choice: :preferring([
+    lot_a,
+    egg,
+  ])) fails :lot_of_another_key(4)
+  expect pantry.withdraw("milk", 1, now: 5, choice: :only([lot_a, LotId(9)])) fails :unknown_lot(9)
+}

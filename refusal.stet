@@ -1,9 +1,14 @@
 // The reasons for which a bag refuses a call. A call that's refused changes nothing.
 
+import ./lot { LotId }
+
 pub type Refusal<K: Owned> =
   | negative_quantity(Int)
   | too_many_units(K)  // The units ever received under this key would no longer fit in an Int.
   | not_enough(Shortage<K>)
+  | no_lot_large_enough(Shortage<K>)  // For a need that insists on a single lot.
+  | unknown_lot(LotId)
+  | lot_of_another_key(LotId)
 
 // The first need of a withdrawal that couldn't be met.
 pub data Shortage<K: Owned> {
@@ -20,6 +25,10 @@ Refusal<K: Owned + Shown> is Shown {
       :too_many_units(key) => "the units received of {key} would no longer fit in an Int"
       :not_enough(short) =>
         "not enough {short.key}: {short.wanted} wanted, {short.available} available"
+      :no_lot_large_enough(short) =>
+        "no single lot of {short.key} has {short.wanted}: the largest has {short.available}"
+      :unknown_lot(id) => "there's no lot {id}"
+      :lot_of_another_key(id) => "lot {id} is under another key"
     }
   }
 }
