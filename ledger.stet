@@ -36,3 +36,10 @@ internal fn Ledger.withdraw(
   @receipts.push(Receipt { id, at: now, note, lines })
   id
 }
+
+// Puts some of the units on one line of a receipt back in their lot.
+internal fn Ledger.give_back(edit self, id: ReceiptId, position: Int, units: Units) {
+  edit line = @receipts[Int(id)].lines[position]
+  line.give_back(units)
+  @lots[Int(line.lot)].give_back(units)
+}

@@ -31,6 +31,14 @@ internal fn Counts.withdraw(edit self, units: Units) {
   @withdrawn += units
 }
 
+internal fn Counts.give_back(edit self, units: Units) {
+  @withdrawn -= units
+  @held += units
+}
+
+// Some of one lot's units.
+pub data Portion { lot: LotId, units: Units }
+
 pub type Lot<K: Owned, Data: Owned, Time: Plain + Ordered> {
   pub readonly id: LotId,
   pub readonly key: K,
@@ -55,3 +63,5 @@ internal fn Lot.new(
 pub fn Lot.is_expired(self, now: Time) -> Bool { @expires is some(expiry) and expiry <= now }
 
 internal fn Lot.withdraw(edit self, units: Units) { @counts.withdraw(units) }
+
+internal fn Lot.give_back(edit self, units: Units) { @counts.give_back(units) }

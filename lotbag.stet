@@ -5,13 +5,14 @@ pub module
 import ./ledger { Ledger }
 import ./lot as lot_types
 import ./plan as plan_types { plan }
-import ./receipt as receipt_types
+import ./receipt as receipt_types { Scope }
 import ./refusal as refusal_types
 import ./shelf as shelf_types { Shelf }
 
 pub type LotId = lot_types.LotId
 pub type Units = lot_types.Units
 pub type Counts = lot_types.Counts
+pub type Portion = lot_types.Portion
 pub type Lot<K: Owned, Data: Owned, Time: Plain + Ordered> = lot_types.Lot<K, Data, Time>
 pub type Order = shelf_types.Order
 pub type Choice = plan_types.Choice
@@ -21,6 +22,7 @@ pub type Line<K: Owned> = receipt_types.Line<K>
 pub type Receipt<K: Owned, Time: Plain> = receipt_types.Receipt<K, Time>
 pub type Refusal<K: Owned> = refusal_types.Refusal<K>
 pub type Shortage<K: Owned> = refusal_types.Shortage<K>
+pub type Excess = refusal_types.Excess
 
 // K is what things are counted by, and Data is whatever you keep about each lot. The bag has no
 // clock, so Time is whatever you tell the time by, such as a Moment, a time.Date or a game's turn.
@@ -86,6 +88,61 @@ pub fn Bag.withdraw_all(
 // Returns the lines that `withdraw_all` would put on its receipt, or fails as it would.
 pub fn Bag.preview(self, needs: [Need<K>], now: Time) -> List<Line<K>> fails Refusal<K> {
   plan(needs, @ledger.lots, @shelves, now)
+}
+
+// Returns units of a key to the lots that a receipt took them from, and says which those were. The
+// last ones taken go back first, as if fewer had been withdrawn.
+pub fn Bag.give_back(edit self, id: ReceiptId, key: K, quantity: Int) -> ignorable List<Portion>
+    fails Refusal<K> {
+  @give_back_within(id, :of_key(key), quantity)
+}
+
+// Returns units to one of the lots on a receipt, for when you know which lot they came from.
+pub fn Bag.give_back_to_lot(edit self, id: ReceiptId, lot: LotId, quantity: Int) fails Refusal<K> {
+  _ = @give_back_within(id, :of_lot(lot), quantity)
+}
+
+// Returns all that's still outstanding on a receipt, and says which lots it went to.
+pub fn Bag.give_back_all(edit self, id: ReceiptId) -> ignorable List<Portion> fails Refusal<K> {
+  line_count = @receipt(id)?.lines.size else fail :unknown_receipt(id)
+  var portions = List<Portion>()
+  for position in reverse 0..line_count {
+    units = @line(id, position).outstanding()
+    if units > 0 { portions.push(@give_back_line(id, position, units)) }
+  }
+
+  portions
+}
+
+fn Bag.give_back_within(edit self, id: ReceiptId, scope: Scope<K>, quantity: Int) -> List<Portion>
+    fails Refusal<K> {
+  var left = Units.of(quantity) else fail :negative_quantity(quantity)
+  receipt = @receipt(id) else fail :unknown_receipt(id)
+  limit = receipt.lines.sum(line => if scope.covers(line) { line.outstanding() } else { 0 })
+  if quantity > limit { fail :exceeds_receipt(Excess { quantity, limit }) }
+
+  var portions = List<Portion>()
+  for position in reverse 0..receipt.lines.size {
+    line = @line(id, position)
+    units = if scope.covers(line) { min(left, line.outstanding()) } else { 0 }
+    if units > 0 { portions.push(@give_back_line(id, position, units)) }
+    left -= units
+  }
+
+  portions
+}
+
+fn Bag.give_back_line(edit self, id: ReceiptId, position: Int, units: Units) -> Portion {
+  @ledger.give_back(id, position, units)
+  lot = @ledger.lots[Int(@line(id, position).lot)]
+  edit shelf = @shelves[lot.key]
+  shelf.counts.give_back(units)
+  shelf.refile(lot)
+  Portion { lot: lot.id, units }
+}
+
+fn Bag.line(self, id: ReceiptId, position: Int) -> read Line<K> {
+  @ledger.receipts[Int(id)].lines[position]
 }
 
 pub fn Bag.lot(self, id: LotId) -> read Lot<K, Data, Time>? { @ledger.lots.get(Int(id)) }

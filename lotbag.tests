@@ -215,3 +215,60 @@ test "a wrong lot in a list is refused, even if it wouldn't be needed" {
   ])) fails :lot_of_another_key(4)
   expect pantry.withdraw("milk", 1, now: 5, choice: :only([lot_a, LotId(9)])) fails :unknown_lot(9)
 }
+
+fn portions(pairs: [(LotId, Units)]) -> List<Portion> {
+  pairs.map(((lot, units)) => Portion { lot, units })
+}
+
+test "a partial return goes to the lots that were taken from last" {
+  var pantry = dairy()
+  id = pantry.withdraw("milk", 6, now: 5).id
+  expect pantry.give_back(id, "milk", 3) == portions([(lot_b, 1), (lot_a, 2)])
+  expect (try pantry.receipt(id)).lines.map(line => Int(line.returned)) == [0, 2, 1]
+  expect split((try pantry.lot(lot_a)).counts) == (2, 1, 0)
+  expect split(pantry.counts("milk")) == (11, 3, 0)
+}
+
+test "a lot that was emptied gets its old place back" {
+  var pantry = dairy()
+  first = pantry.withdraw("milk", 14, now: 5)
+  pantry.give_back_to_lot(first.id, lot_c, 1)
+  pantry.give_back_to_lot(first.id, lot_a, 1)
+  second = pantry.withdraw("milk", 2, now: 5)
+  expect items(pantry, second.lines) == "a:1 c:1"
+}
+
+test "returns can't add up to more than their receipt" {
+  var pantry = dairy()
+  id = pantry.withdraw("milk", 6, now: 5).id
+  pantry.withdraw("milk", 8, now: 5)  // Another receipt's units don't raise the limit.
+  pantry.give_back(id, "milk", 4)
+  expect pantry.give_back(id, "milk", 3) fails :exceeds_receipt(Excess { quantity: 3, limit: 2 })
+  expect pantry.give_back(id, "egg", 1) fails :exceeds_receipt(Excess { quantity: 1, limit: 0 })
+  expect pantry.give_back_to_lot(id, lot_a, 1) fails :exceeds_receipt(Excess { limit: 0, .. })
+  expect pantry.give_back_to_lot(id, lot_c, 1) fails :exceeds_receipt(Excess { limit: 0, .. })
+  expect pantry.give_back(id, "milk", -1) fails :negative_quantity(-1)
+  expect pantry.give_back(ReceiptId(2), "milk", 1) fails :unknown_receipt(2)
+  expect pantry.give_back_all(ReceiptId(-1)) fails :unknown_receipt(-1)
+  expect pantry.counts("milk").held == 4
+}
+
+test "the rest of a receipt can be returned, and only once" {
+  var pantry = Pantry.new()
+  most = Int.max_value()  // The receipt's total doesn't fit in an Int.
+  salt = pantry.add("salt", most, "", arrived: 1)
+  sand = pantry.add("sand", most, "", arrived: 1)
+  needs = pantry.keys().map(key => Need { key, quantity: most })
+  id = pantry.withdraw_all(needs, now: 1).id
+  pantry.give_back(id, "salt", 1)
+  expect pantry.give_back_all(id) == portions([(sand, most), (salt, most - 1)])
+  expect pantry.give_back_all(id).is_empty()
+  expect split(pantry.counts("salt")) == (most, 0, 0)
+}
+
+test "a return doesn't make an expired lot usable" {
+  var pantry = dairy()
+  id = pantry.withdraw("milk", 4, now: 9, choice: :only([lot_b])).id
+  pantry.give_back_all(id)
+  expect pantry.counts("milk").held == 14 and pantry.available("milk", 10) == 10
+}

@@ -84,7 +84,7 @@ fn Draft.draw<K: Key + Copy + Owned, Data: Owned, Time: Plain + Ordered>(
   taken = min(search.missing, spare)
   if taken == 0 or (search.single_lot and taken < search.missing) { return }
 
-  @lines.push(Line { need: search.position, key: lot.key, lot: lot.id, taken })
+  @lines.push(Line.new(search.position, lot.key, lot.id, taken))
   @reserved.get_or_insert(lot.id, 0) += taken
   search.missing -= taken
 }

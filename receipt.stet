@@ -6,11 +6,39 @@ import ./lot { LotId, Units }
 pub type ReceiptId = distinct Int
 
 // The units that were taken from one lot, for one need.
-pub data Line<K: Owned> {
-  need: Int,  // The need's position in the withdrawal, from 0.
-  key: K,
-  lot: LotId,
-  taken: Units,
+pub type Line<K: Owned> {
+  pub readonly need: Int,  // The need's position in the withdrawal, from 0.
+  pub readonly key: K,
+  pub readonly lot: LotId,
+  pub readonly taken: Units,
+  pub readonly returned: Units = 0,
+}
+  // A return can't exceed its receipt.
+  claim @returned <= @taken
+
+Line is Equal
+
+internal fn Line.new(need: Int, take key: K, lot: LotId, taken: Units) -> Line<K> {
+  Line { need, key, lot, taken }
+}
+
+// The units that are still out, and so could be returned.
+pub fn Line.outstanding(self) -> Units { @taken - @returned }
+
+internal fn Line.give_back(edit self, units: Units) {
+  require units <= @outstanding()
+
+  @returned += units
+}
+
+// The lines of a receipt that a return is for.
+internal type Scope<K: Owned> = of_key(K) | of_lot(LotId)
+
+internal fn Scope.covers<K: Owned + Equal>(self, line: Line<K>) -> Bool {
+  match self {
+    :of_key(key) => line.key == key
+    :of_lot(lot) => line.lot == lot
+  }
 }
 
 pub data Receipt<K: Owned, Time: Plain> {

@@ -1,6 +1,7 @@
 // The reasons for which a bag refuses a call. A call that's refused changes nothing.
 
 import ./lot { LotId }
+import ./receipt { ReceiptId }
 
 pub type Refusal<K: Owned> =
   | negative_quantity(Int)
@@ -9,6 +10,8 @@ pub type Refusal<K: Owned> =
   | no_lot_large_enough(Shortage<K>)  // For a need that insists on a single lot.
   | unknown_lot(LotId)
   | lot_of_another_key(LotId)
+  | unknown_receipt(ReceiptId)
+  | exceeds_receipt(Excess)
 
 // The first need of a withdrawal that couldn't be met.
 pub data Shortage<K: Owned> {
@@ -17,6 +20,9 @@ pub data Shortage<K: Owned> {
   wanted: Int,
   available: Int,  // The most that it could have had, after the needs before it.
 }
+
+// A return or a discard of more units than there are.
+pub data Excess { quantity: Int, limit: Int }
 
 Refusal<K: Owned + Shown> is Shown {
   fn text(self) -> Text {
@@ -29,6 +35,9 @@ Refusal<K: Owned + Shown> is Shown {
         "no single lot of {short.key} has {short.wanted}: the largest has {short.available}"
       :unknown_lot(id) => "there's no lot {id}"
       :lot_of_another_key(id) => "lot {id} is under another key"
+      :unknown_receipt(id) => "there's no receipt {id}"
+      :exceeds_receipt(excess) =>
+        "can't return {excess.quantity}: the receipt has {excess.limit} outstanding"
     }
   }
 }
