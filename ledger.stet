@@ -43,3 +43,5 @@ internal fn Ledger.give_back(edit self, id: ReceiptId, position: Int, units: Uni
   line.give_back(units)
   @lots[Int(line.lot)].give_back(units)
 }
+
+internal fn Ledger.discard(edit self, id: LotId, units: Units) { @lots[Int(id)].discard(units) }

@@ -36,6 +36,11 @@ internal fn Counts.give_back(edit self, units: Units) {
   @held += units
 }
 
+internal fn Counts.discard(edit self, units: Units) {
+  @held -= units
+  @discarded += units
+}
+
 // Some of one lot's units.
 pub data Portion { lot: LotId, units: Units }
 
@@ -65,3 +70,5 @@ pub fn Lot.is_expired(self, now: Time) -> Bool { @expires is some(expiry) and ex
 internal fn Lot.withdraw(edit self, units: Units) { @counts.withdraw(units) }
 
 internal fn Lot.give_back(edit self, units: Units) { @counts.give_back(units) }
+
+internal fn Lot.discard(edit self, units: Units) { @counts.discard(units) }

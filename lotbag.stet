@@ -145,6 +145,31 @@ fn Bag.line(self, id: ReceiptId, position: Int) -> read Line<K> {
   @ledger.receipts[Int(id)].lines[position]
 }
 
+// Writes off units that a lot holds, whether or not it has expired. This can't be undone.
+pub fn Bag.discard(edit self, id: LotId, quantity: Int) fails Refusal<K> {
+  units = Units.of(quantity) else fail :negative_quantity(quantity)
+  limit = @lot(id)?.counts.held else fail :unknown_lot(id)
+  if quantity > limit { fail :exceeds_lot(Excess { quantity, limit }) }
+
+  @write_off(id, units)
+}
+
+// Discards all that the expired lots hold, and says what that was.
+pub fn Bag.discard_expired(edit self, now: Time) -> ignorable List<Portion> {
+  var portions = List<Portion>()
+  for _, shelf in @shelves { portions.append(shelf.expired(@ledger.lots, now)) }
+  for portion in portions { @write_off(portion.lot, portion.units) }
+  portions
+}
+
+fn Bag.write_off(edit self, id: LotId, units: Units) {
+  @ledger.discard(id, units)
+  lot = @ledger.lots[Int(id)]
+  edit shelf = @shelves[lot.key]
+  shelf.counts.discard(units)
+  shelf.refile(lot)
+}
+
 pub fn Bag.lot(self, id: LotId) -> read Lot<K, Data, Time>? { @ledger.lots.get(Int(id)) }
 
 // The lots under a key that hold units, even expired ones, in the order that they'd be used.
@@ -169,14 +194,7 @@ pub fn Bag.counts(self, key: K) -> Counts { @shelves.get(key)?.counts else Count
 // The most that could be withdrawn under a key at `now`.
 pub fn Bag.available(self, key: K, now: Time) -> Int {
   shelf = @shelves.get(key) else return 0
-  var available: Int = shelf.counts.held
-  for entry in shelf.queue(:earliest_expiry).iter() {
-    lot = @ledger.lots[Int(entry.value)]
-    if not lot.is_expired(now) { break }
-    available -= lot.counts.held
-  }
-
-  available
+  shelf.counts.held - shelf.expired(@ledger.lots, now).sum(portion => portion.units)
 }
 
 pub fn Bag.receipt(self, id: ReceiptId) -> read Receipt<K, Time>? { @ledger.receipts.get(Int(id)) }

@@ -272,3 +272,25 @@ test "a return doesn't make an expired lot usable" {
   pantry.give_back_all(id)
   expect pantry.counts("milk").held == 14 and pantry.available("milk", 10) == 10
 }
+
+test "only units that a lot holds can be discarded" {
+  var pantry = dairy()
+  pantry.withdraw("milk", 1, now: 5, choice: :only([lot_b]))
+  pantry.discard(lot_b, 2)
+  expect pantry.discard(lot_b, 2) fails :exceeds_lot(Excess { quantity: 2, limit: 1 })
+  expect pantry.discard(lot_b, -1) fails :negative_quantity(-1)
+  expect pantry.discard(LotId(4), 1) fails :unknown_lot(4)
+  expect split((try pantry.lot(lot_b)).counts) == (1, 1, 2)
+  expect split(pantry.counts("milk")) == (11, 1, 2)
+}
+
+test "discarding what has expired covers every key, and units that come back later" {
+  var pantry = dairy()
+  egg = pantry.add("egg", 6, "brown", arrived: 1, expires: 2)
+  id = pantry.withdraw("milk", 1, now: 5, order: :earliest_expiry).id
+  expect pantry.discard_expired(15) == portions([(lot_b, 3), (lot_c, 5), (egg, 6)])
+  expect pantry.discard_expired(15).is_empty() and pantry.counts("milk").held == 5
+
+  pantry.give_back_all(id)
+  expect pantry.discard_expired(15) == portions([(lot_b, 1)])
+}

@@ -12,6 +12,7 @@ pub type Refusal<K: Owned> =
   | lot_of_another_key(LotId)
   | unknown_receipt(ReceiptId)
   | exceeds_receipt(Excess)
+  | exceeds_lot(Excess)
 
 // The first need of a withdrawal that couldn't be met.
 pub data Shortage<K: Owned> {
@@ -38,6 +39,7 @@ Refusal<K: Owned + Shown> is Shown {
       :unknown_receipt(id) => "there's no receipt {id}"
       :exceeds_receipt(excess) =>
         "can't return {excess.quantity}: the receipt has {excess.limit} outstanding"
+      :exceeds_lot(excess) => "can't discard {excess.quantity}: the lot holds {excess.limit}"
     }
   }
 }

@@ -2,7 +2,7 @@
 // doesn't grow with the bag's history.
 
 import sorted { SortedMap }
-import ./lot { Counts, Lot, LotId }
+import ./lot { Counts, Lot, LotId, Portion }
 
 // The order in which a key's lots are used. Lots that tie go in the order that they were added.
 pub type Order =
@@ -39,6 +39,22 @@ internal fn Shelf.queue(self, order: Order) -> read Queue<Time> {
     :oldest => @by_arrival
     :earliest_expiry => @by_expiry
   }
+}
+
+// What the expired lots still hold, from the earliest expiry on.
+internal fn Shelf.expired<Time: Plain + Key + Ordered, K: Owned, Data: Owned>(
+  self,
+  lots: [Lot<K, Data, Time>],
+  now: Time,
+) -> List<Portion> {
+  var portions = List<Portion>()
+  for entry in @by_expiry.iter() {
+    lot = lots[Int(entry.value)]
+    if not lot.is_expired(now) { break }
+    portions.push(Portion { lot: lot.id, units: lot.counts.held })
+  }
+
+  portions
 }
 
 // Lists a lot if it holds units, and otherwise drops it. This has to follow each change to a lot.
