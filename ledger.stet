@@ -2,14 +2,19 @@
 // an index of these.
 
 import ./lot { Lot, LotId, Units }
-import ./receipt { Line, Receipt, ReceiptId }
+import ./receipt { Destination, Line, Receipt, ReceiptId }
 
 internal type Ledger<K: Key + Copy + Owned, Data: Owned, Time: Plain + Ordered> {
   pub readonly lots: List<Lot<K, Data, Time>>,
   pub readonly receipts: List<Receipt<K, Time>>,
+  lines_by_lot: List<List<LineAddress>>,  // So that tracing a lot doesn't search every receipt.
 }
 
-internal fn Ledger.new() -> Ledger<K, Data, Time> { Ledger { lots: [], receipts: [] } }
+data LineAddress { receipt: ReceiptId, position: Int }
+
+internal fn Ledger.new() -> Ledger<K, Data, Time> {
+  Ledger { lots: [], receipts: [], lines_by_lot: [] }
+}
 
 internal fn Ledger.add(
   edit self,
@@ -21,6 +26,7 @@ internal fn Ledger.add(
 ) -> LotId {
   id = LotId(@lots.size)
   @lots.push(Lot.new(id, key, units, data, arrived, expires))
+  @lines_by_lot.push([])
   id
 }
 
@@ -32,7 +38,11 @@ internal fn Ledger.withdraw(
   note: Str,
 ) -> ReceiptId {
   id = ReceiptId(@receipts.size)
-  for line in lines { @lots[Int(line.lot)].withdraw(line.taken) }
+  for position, line in lines {
+    @lots[Int(line.lot)].withdraw(line.taken)
+    @lines_by_lot[Int(line.lot)].push(LineAddress { receipt: id, position })
+  }
+
   @receipts.push(Receipt { id, at: now, note, lines })
   id
 }
@@ -45,3 +55,18 @@ internal fn Ledger.give_back(edit self, id: ReceiptId, position: Int, units: Uni
 }
 
 internal fn Ledger.discard(edit self, id: LotId, units: Units) { @lots[Int(id)].discard(units) }
+
+internal fn Ledger.destinations(self, id: LotId) -> List<Destination<Time>>? {
+  addresses = try @lines_by_lot.get(Int(id))
+  addresses.map(address => {
+    receipt = @receipts[Int(address.receipt)]
+    line = receipt.lines[address.position]
+    Destination {
+      receipt: receipt.id,
+      at: receipt.at,
+      note: receipt.note,
+      taken: line.taken,
+      returned: line.returned,
+    }
+  })
+}

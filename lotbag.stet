@@ -20,6 +20,7 @@ pub type Need<K: Owned> = plan_types.Need<K>
 pub type ReceiptId = receipt_types.ReceiptId
 pub type Line<K: Owned> = receipt_types.Line<K>
 pub type Receipt<K: Owned, Time: Plain> = receipt_types.Receipt<K, Time>
+pub type Destination<Time: Plain> = receipt_types.Destination<Time>
 pub type Refusal<K: Owned> = refusal_types.Refusal<K>
 pub type Shortage<K: Owned> = refusal_types.Shortage<K>
 pub type Excess = refusal_types.Excess
@@ -201,3 +202,7 @@ pub fn Bag.receipt(self, id: ReceiptId) -> read Receipt<K, Time>? { @ledger.rece
 
 // Every receipt that was ever issued, in the order of their ids.
 pub fn Bag.all_receipts(self) -> [Receipt<K, Time>] { @ledger.receipts }
+
+// Says where a lot's units went, with an entry for each receipt's line that took some, in the order
+// that they were issued. Returns none if there's no such lot.
+pub fn Bag.destinations(self, id: LotId) -> List<Destination<Time>>? { @ledger.destinations(id) }

@@ -294,3 +294,17 @@ test "discarding what has expired covers every key, and units that come back lat
   pantry.give_back_all(id)
   expect pantry.discard_expired(15) == portions([(lot_b, 1)])
 }
+
+test "a lot's units can be traced to the receipts that took them" {
+  var pantry = dairy()
+  custard = pantry.withdraw("milk", 3, now: 5, note: "custard").id
+  pantry.withdraw("milk", 1, now: 6, note: "tea", choice: :only([lot_b]))
+  soup = pantry.withdraw("milk", 3, now: 7, note: "soup").id
+  pantry.give_back(soup, "milk", 2)
+
+  expect (try pantry.destinations(lot_a)) == [
+    Destination { receipt: custard, at: 5, note: "custard", taken: 1, returned: 0 },
+    Destination { receipt: soup, at: 7, note: "soup", taken: 2, returned: 1 },
+  ]
+  expect (try pantry.destinations(lot_c)).is_empty() and pantry.destinations(LotId(4)) is none
+}

@@ -47,3 +47,12 @@ pub data Receipt<K: Owned, Time: Plain> {
   note: Text,            // The caller's words for where the units went, such as an order's number.
   lines: List<Line<K>>,  // In the order that the units were taken.
 }
+
+// Where some of a lot's units went. It's one line of a receipt, seen from the lot.
+pub data Destination<Time: Plain> {
+  receipt: ReceiptId,
+  at: Time,
+  note: Text,
+  taken: Units,
+  returned: Units,
+}
