@@ -1,0 +1,61 @@
+// Runs a large bag through each call, and prints how long that took. A call whose cost grew with
+// the size of the bag would keep this running for hours.
+
+import lotbag { Bag, LotId, Need, Order, ReceiptId }
+import random
+
+const lot_count = 500_000
+
+type Stock = Bag<Text, Int, Int>
+
+fn timed<E>(what: Str, work: fn() fails E) fails E {
+  start = Clock.monotonic()
+  work()
+  Console.print("{what}: {(Clock.monotonic() - start).ms()} ms")
+}
+
+fn check(holds: Bool, what: Str) {
+  if not holds { panic("wrong: {what}") }
+}
+
+fn main() {
+  var bag = Stock.new(), rng = random.new(1)
+  timed("add {lot_count} lots under one key, out of order", () => {
+    for n in 0..lot_count {
+      bag.add("ore", 3, n, rng.below(lot_count), 1 + rng.below(lot_count))
+    }
+  })
+
+  timed("withdraw {lot_count} times", () => {
+    for n in 0..lot_count { bag.withdraw("ore", 2, now: 0, order: Order.all[n % 2]) }
+  })
+
+  check(bag.available("ore", 0) == lot_count, "what's left after the withdrawals")
+  timed("return part of each receipt", () => {
+    for n in 0..lot_count { bag.give_back(ReceiptId(n), "ore", 1) }
+  })
+
+  var traced = 0
+  timed("trace every lot", () => {
+    for n in 0..lot_count {
+      destinations = bag.destinations(LotId(n)) else panic("the lot was added")
+      traced += destinations.sum(to => to.taken - to.returned)
+    }
+  })
+
+  check(traced == lot_count, "the units that were traced")
+  timed("withdraw everything on one receipt, and return it", () => {
+    bag.give_back_all(bag.withdraw("ore", 2 * lot_count, now: 0).id)
+  })
+
+  timed("discard everything", () => bag.discard_expired(lot_count))
+  counts = bag.counts("ore")
+  check(counts.held == 0 and counts.discarded == 2 * lot_count, "the counts at the end")
+
+  var parts = Stock.new()
+  timed("add {lot_count / 10} keys, and withdraw from them all at once", () => {
+    for n in 0..lot_count / 10 { parts.add("part {n}", 2, n, arrived: 0) }
+    needs = parts.keys().map(key => Need { key, quantity: 1 })
+    check(parts.withdraw_all(needs, now: 0).lines.size == needs.size, "a line for each key")
+  })
+}
