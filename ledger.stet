@@ -2,12 +2,35 @@
 // an index of these.
 
 import ./lot { Lot, LotId, Units }
-import ./receipt { Destination, Line, Receipt, ReceiptId }
+import ./receipt { Destination, Line, Receipt, ReceiptId, outstanding_from }
 
 internal type Ledger<K: Key + Copy + Owned, Data: Owned, Time: Plain + Ordered> {
   pub readonly lots: List<Lot<K, Data, Time>>,
   pub readonly receipts: List<Receipt<K, Time>>,
   lines_by_lot: List<List<LineAddress>>,  // So that tracing a lot doesn't search every receipt.
+}
+  claim every at, lot in @lots { Int(lot.id) == at }
+  claim every at, receipt in @receipts { Int(receipt.id) == at }
+
+  // No receipt has units of a lot that had expired, or that's under another key.
+  claim every receipt in @receipts {
+    every line in receipt.lines { is_from_usable_lot(line, @lots, receipt.at) }
+  }
+
+  // The receipts account for every unit that's out of a lot.
+  claim every lot in @lots {
+    lot.counts.withdrawn == @receipts.sum(receipt => outstanding_from(receipt.lines, lot.id))
+  }
+
+// This spells out expiry for itself, so that a slip in `Lot.is_expired` would break a proof.
+pub spec fn is_from_usable_lot<K: Owned + Equal, Data: Owned, Time: Plain + Ordered>(
+  line: Line<K>,
+  lots: [Lot<K, Data, Time>],
+  now: Time,
+) -> Bool {
+  0 <= Int(line.lot) < lots.size
+    and lots[Int(line.lot)].key == line.key
+    and (if lots[Int(line.lot)].expires is some(expiry) { now < expiry })
 }
 
 data LineAddress { receipt: ReceiptId, position: Int }
@@ -37,8 +60,15 @@ internal fn Ledger.withdraw(
   now: Time,
   note: Str,
 ) -> ReceiptId {
+  proved require every line in lines { line.returned == 0 and is_from_usable_lot(line, @lots, now) }
+
   id = ReceiptId(@receipts.size)
   for position, line in lines {
+    invariant every at, lot in @lots {
+      lot.counts.withdrawn
+        == old @lots[at].counts.withdrawn + outstanding_from(lines[..position], lot.id)
+    }
+
     @lots[Int(line.lot)].withdraw(line.taken)
     @lines_by_lot[Int(line.lot)].push(LineAddress { receipt: id, position })
   }

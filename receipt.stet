@@ -31,6 +31,11 @@ internal fn Line.give_back(edit self, units: Units) {
   @returned += units
 }
 
+// The units that these lines have taken from a lot, and not returned.
+pub spec fn outstanding_from<K: Owned>(lines: [Line<K>], lot: LotId) -> Int {
+  lines.sum(line => if line.lot == lot { line.taken - line.returned } else { 0 })
+}
+
 // The lines of a receipt that a return is for.
 internal type Scope<K: Owned> = of_key(K) | of_lot(LotId)
 
