@@ -1,12 +1,13 @@
 // The lots and the receipts, which together are all that a bag knows. Everything else in a bag is
 // an index of these.
 
-import ./lot { Lot, LotId, Units }
+import ./lot { Counts, Lot, LotId, Units }
 import ./receipt { Destination, Line, Receipt, ReceiptId, outstanding_from }
 
 internal type Ledger<K: Key + Copy + Owned, Data: Owned, Time: Plain + Ordered> {
   pub readonly lots: List<Lot<K, Data, Time>>,
   pub readonly receipts: List<Receipt<K, Time>>,
+  pub readonly totals: Map<K, Counts>,    // The counts of each key's lots, added up.
   lines_by_lot: List<List<LineAddress>>,  // So that tracing a lot doesn't search every receipt.
 }
   claim every at, lot in @lots { Int(lot.id) == at }
@@ -36,7 +37,7 @@ pub spec fn is_from_usable_lot<K: Owned + Equal, Data: Owned, Time: Plain + Orde
 data LineAddress { receipt: ReceiptId, position: Int }
 
 internal fn Ledger.new() -> Ledger<K, Data, Time> {
-  Ledger { lots: [], receipts: [], lines_by_lot: [] }
+  Ledger { lots: [], receipts: [], totals: Map(), lines_by_lot: [] }
 }
 
 internal fn Ledger.add(
@@ -49,6 +50,7 @@ internal fn Ledger.add(
 ) -> LotId {
   id = LotId(@lots.size)
   @lots.push(Lot.new(id, key, units, data, arrived, expires))
+  @totals.get_or_insert(key, Counts.empty()).receive(units)
   @lines_by_lot.push([])
   id
 }
@@ -70,6 +72,7 @@ internal fn Ledger.withdraw(
     }
 
     @lots[Int(line.lot)].withdraw(line.taken)
+    @totals[line.key].withdraw(line.taken)
     @lines_by_lot[Int(line.lot)].push(LineAddress { receipt: id, position })
   }
 
@@ -82,9 +85,14 @@ internal fn Ledger.give_back(edit self, id: ReceiptId, position: Int, units: Uni
   edit line = @receipts[Int(id)].lines[position]
   line.give_back(units)
   @lots[Int(line.lot)].give_back(units)
+  @totals[line.key].give_back(units)
 }
 
-internal fn Ledger.discard(edit self, id: LotId, units: Units) { @lots[Int(id)].discard(units) }
+internal fn Ledger.discard(edit self, id: LotId, units: Units) {
+  edit lot = @lots[Int(id)]
+  lot.discard(units)
+  @totals[lot.key].discard(units)
+}
 
 internal fn Ledger.destinations(self, id: LotId) -> List<Destination<Time>>? {
   addresses = try @lines_by_lot.get(Int(id))

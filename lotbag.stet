@@ -7,7 +7,7 @@ import ./lot as lot_types
 import ./plan as plan_types { plan }
 import ./receipt as receipt_types { Scope }
 import ./refusal as refusal_types
-import ./shelf as shelf_types { Shelf }
+import ./shelf as shelf_types { Shelves }
 
 pub type LotId = lot_types.LotId
 pub type Units = lot_types.Units
@@ -29,10 +29,10 @@ pub type Excess = refusal_types.Excess
 // clock, so Time is whatever you tell the time by, such as a Moment, a time.Date or a game's turn.
 pub type Bag<K: Key + Copy + Owned, Data: Owned = (), Time: Plain + Key + Ordered = Moment> {
   ledger: Ledger<K, Data, Time>,
-  shelves: Map<K, Shelf<Time>>,
+  shelves: Shelves<K, Time>,
 }
 
-pub fn Bag.new() -> Bag<K, Data, Time> { Bag { ledger: Ledger.new(), shelves: Map() } }
+pub fn Bag.new() -> Bag<K, Data, Time> { Bag { ledger: Ledger.new(), shelves: Shelves.new() } }
 
 // Adds a lot under a key. A lot with no expiry keeps forever.
 pub fn Bag.add(
@@ -47,9 +47,7 @@ pub fn Bag.add(
   if units > Int.max_value() - @counts(key).received { fail :too_many_units(key) }
 
   id = @ledger.add(key, units, data, arrived, expires)
-  edit shelf = @shelves.get_or_insert(key, Shelf.new())
-  shelf.counts.receive(units)
-  shelf.refile(@ledger.lots[Int(id)])
+  @shelves.refile(@ledger.lots[Int(id)])
   id
 }
 
@@ -77,12 +75,7 @@ pub fn Bag.withdraw_all(
 ) -> ignorable Receipt<K, Time> fails Refusal<K> {
   id = @ledger.withdraw(@preview(needs, now), now, note)
   receipt = @ledger.receipts[Int(id)]
-  for line in receipt.lines {
-    edit shelf = @shelves[line.key]
-    shelf.counts.withdraw(line.taken)
-    shelf.refile(@ledger.lots[Int(line.lot)])
-  }
-
+  for line in receipt.lines { @shelves.refile(@ledger.lots[Int(line.lot)]) }
   receipt
 }
 
@@ -136,9 +129,7 @@ fn Bag.give_back_within(edit self, id: ReceiptId, scope: Scope<K>, quantity: Int
 fn Bag.give_back_line(edit self, id: ReceiptId, position: Int, units: Units) -> Portion {
   @ledger.give_back(id, position, units)
   lot = @ledger.lots[Int(@line(id, position).lot)]
-  edit shelf = @shelves[lot.key]
-  shelf.counts.give_back(units)
-  shelf.refile(lot)
+  @shelves.refile(lot)
   Portion { lot: lot.id, units }
 }
 
@@ -158,17 +149,27 @@ pub fn Bag.discard(edit self, id: LotId, quantity: Int) fails Refusal<K> {
 // Discards all that the expired lots hold, and says what that was.
 pub fn Bag.discard_expired(edit self, now: Time) -> ignorable List<Portion> {
   var portions = List<Portion>()
-  for _, shelf in @shelves { portions.append(shelf.expired(@ledger.lots, now)) }
+  for key, _ in @ledger.totals { portions.append(@expired(key, now)) }
   for portion in portions { @write_off(portion.lot, portion.units) }
   portions
 }
 
 fn Bag.write_off(edit self, id: LotId, units: Units) {
   @ledger.discard(id, units)
-  lot = @ledger.lots[Int(id)]
-  edit shelf = @shelves[lot.key]
-  shelf.counts.discard(units)
-  shelf.refile(lot)
+  @shelves.refile(@ledger.lots[Int(id)])
+}
+
+// What a key's expired lots still hold, from the earliest expiry on.
+fn Bag.expired(self, key: K, now: Time) -> List<Portion> {
+  var portions = List<Portion>()
+  queue = @shelves.queue(key, :earliest_expiry) else return portions
+  for entry in queue.iter() {
+    lot = @ledger.lots[Int(entry.key.lot)]
+    if not lot.is_expired(now) { break }
+    portions.push(Portion { lot: lot.id, units: lot.counts.held })
+  }
+
+  portions
 }
 
 pub fn Bag.lot(self, id: LotId) -> read Lot<K, Data, Time>? { @ledger.lots.get(Int(id)) }
@@ -178,8 +179,8 @@ pub fn Bag.lots(self, key: K, order: Order = :oldest) -> List<read Lot<K, Data, 
   from self
 
   var lots = List<read Lot<K, Data, Time>>()
-  shelf = @shelves.get(key) else return lots
-  for entry in shelf.queue(order).iter() { lots.push(@ledger.lots[Int(entry.value)]) }
+  queue = @shelves.queue(key, order) else return lots
+  for entry in queue.iter() { lots.push(@ledger.lots[Int(entry.key.lot)]) }
   lots
 }
 
@@ -187,15 +188,14 @@ pub fn Bag.lots(self, key: K, order: Order = :oldest) -> List<read Lot<K, Data, 
 pub fn Bag.all_lots(self) -> [Lot<K, Data, Time>] { @ledger.lots }
 
 // Every key that has ever had a lot, in the order that they first did.
-pub fn Bag.keys(self) -> List<K> { @shelves.keys() }
+pub fn Bag.keys(self) -> List<K> { @ledger.totals.keys() }
 
 // The counts of all the lots under a key, added up. Expired units are among those held.
-pub fn Bag.counts(self, key: K) -> Counts { @shelves.get(key)?.counts else Counts.empty() }
+pub fn Bag.counts(self, key: K) -> Counts { @ledger.totals.get(key) else Counts.empty() }
 
 // The most that could be withdrawn under a key at `now`.
 pub fn Bag.available(self, key: K, now: Time) -> Int {
-  shelf = @shelves.get(key) else return 0
-  shelf.counts.held - shelf.expired(@ledger.lots, now).sum(portion => portion.units)
+  @counts(key).held - @expired(key, now).sum(portion => portion.units)
 }
 
 pub fn Bag.receipt(self, id: ReceiptId) -> read Receipt<K, Time>? { @ledger.receipts.get(Int(id)) }

@@ -1,8 +1,8 @@
-// The index of one key's lots. It lists only those that hold units, so that a withdrawal's cost
+// The index of each key's lots. It lists only those that hold units, so that a withdrawal's cost
 // doesn't grow with the bag's history.
 
 import sorted { SortedMap }
-import ./lot { Counts, Lot, LotId, Portion }
+import ./lot { Lot, LotId }
 
 // The order in which a key's lots are used. Lots that tie go in the order that they were added.
 pub type Order =
@@ -10,63 +10,60 @@ pub type Order =
   | earliest_expiry  // By expiry and then arrival. Lots that never expire go last.
 
 // Lots with lower ranks are used first.
-type Rank<Time> = (Bool, Time, Time, LotId)
+internal data Rank<Time: Plain> { is_undated: Bool, time: Time, arrived: Time, lot: LotId }
+
+Rank is Ordered
 
 fn rank<K: Owned, Data: Owned, Time: Plain + Ordered>(
   lot: Lot<K, Data, Time>,
   order: Order,
 ) -> Rank<Time> {
+  time = match order {
+    :oldest => some(lot.arrived)
+    :earliest_expiry => lot.expires
+  }
+
+  Rank { is_undated: time is none, time: time else lot.arrived, arrived: lot.arrived, lot: lot.id }
+}
+
+internal type Queue<Time: Plain + Key + Ordered> = SortedMap<Rank<Time>, ()>
+
+type Shelf<Time: Plain + Key + Ordered> { by_arrival: Queue<Time>, by_expiry: Queue<Time> }
+
+fn Shelf.new() -> Shelf<Time> {
+  Shelf { by_arrival: SortedMap.new(), by_expiry: SortedMap.new() }
+}
+
+internal type Shelves<K: Key + Copy + Owned, Time: Plain + Key + Ordered> {
+  by_key: Map<K, Shelf<Time>>,
+}
+
+internal fn Shelves.new() -> Shelves<K, Time> { Shelves { by_key: Map() } }
+
+internal fn Shelves.queue(self, key: K, order: Order) -> read Queue<Time>? {
+  from self
+
+  shelf = try @by_key.get(key)
   match order {
-    :oldest => (false, lot.arrived, lot.arrived, lot.id)
-    :earliest_expiry => (lot.expires is none, lot.expires else lot.arrived, lot.arrived, lot.id)
+    :oldest => shelf.by_arrival
+    :earliest_expiry => shelf.by_expiry
   }
-}
-
-internal type Queue<Time: Plain + Key + Ordered> = SortedMap<Rank<Time>, LotId>
-
-internal type Shelf<Time: Plain + Key + Ordered> {
-  pub counts: Counts,  // Of all the key's lots, even those that aren't listed.
-  by_arrival: Queue<Time>,
-  by_expiry: Queue<Time>,
-}
-
-internal fn Shelf.new() -> Shelf<Time> {
-  Shelf { counts: Counts.empty(), by_arrival: SortedMap.new(), by_expiry: SortedMap.new() }
-}
-
-internal fn Shelf.queue(self, order: Order) -> read Queue<Time> {
-  match order {
-    :oldest => @by_arrival
-    :earliest_expiry => @by_expiry
-  }
-}
-
-// What the expired lots still hold, from the earliest expiry on.
-internal fn Shelf.expired<Time: Plain + Key + Ordered, K: Owned, Data: Owned>(
-  self,
-  lots: [Lot<K, Data, Time>],
-  now: Time,
-) -> List<Portion> {
-  var portions = List<Portion>()
-  for entry in @by_expiry.iter() {
-    lot = lots[Int(entry.value)]
-    if not lot.is_expired(now) { break }
-    portions.push(Portion { lot: lot.id, units: lot.counts.held })
-  }
-
-  portions
 }
 
 // Lists a lot if it holds units, and otherwise drops it. This has to follow each change to a lot.
-internal fn Shelf.refile<Time: Plain + Key + Ordered, K: Owned, Data: Owned>(
+internal fn Shelves.refile<K: Key + Copy + Owned, Time: Plain + Key + Ordered, Data: Owned>(
   edit self,
   lot: Lot<K, Data, Time>,
 ) {
-  if lot.counts.held > 0 {
-    _ = @by_arrival.put(rank(lot, :oldest), lot.id)
-    _ = @by_expiry.put(rank(lot, :earliest_expiry), lot.id)
-  } else {
-    _ = @by_arrival.remove(rank(lot, :oldest))
-    _ = @by_expiry.remove(rank(lot, :earliest_expiry))
-  }
+  edit shelf = @by_key.get_or_insert(lot.key, Shelf.new())
+  set_listed(edit shelf.by_arrival, rank(lot, :oldest), lot.counts.held > 0)
+  set_listed(edit shelf.by_expiry, rank(lot, :earliest_expiry), lot.counts.held > 0)
+}
+
+fn set_listed<Time: Plain + Key + Ordered>(
+  edit queue: Queue<Time>,
+  at: Rank<Time>,
+  is_listed: Bool,
+) {
+  _ = if is_listed { queue.put(at, ()) } else { queue.remove(at) }
 }
