@@ -64,12 +64,13 @@ internal fn Ledger.withdraw(
 ) -> ReceiptId {
   proved require every line in lines { line.returned == 0 and is_from_usable_lot(line, @lots, now) }
 
+  claim Int(result) == old @receipts.size
+  claim @receipts == old @receipts + [Receipt { id: result, at: now, note, lines: old lines }]
+  claim are_withdrawn(old lines, old @lots, @lots)
+
   id = ReceiptId(@receipts.size)
   for position, line in lines {
-    invariant every at, lot in @lots {
-      lot.counts.withdrawn
-        == old @lots[at].counts.withdrawn + outstanding_from(lines[..position], lot.id)
-    }
+    invariant are_withdrawn(lines[..position], old @lots, @lots)
 
     @lots[Int(line.lot)].withdraw(line.taken)
     @totals[line.key].withdraw(line.taken)
@@ -107,4 +108,17 @@ internal fn Ledger.destinations(self, id: LotId) -> List<Destination<Time>>? {
       returned: line.returned,
     }
   })
+}
+
+// Each lot has given up just the units that these lines show.
+internal spec fn are_withdrawn<K: Owned + Equal, Data: Owned, Time: Plain + Ordered>(
+  lines: [Line<K>],
+  before: [Lot<K, Data, Time>],
+  after: [Lot<K, Data, Time>],
+) -> Bool {
+  after.size == before.size and every at, lot in after {
+    lot.is_same_delivery(before[at])
+      and lot.counts.held == before[at].counts.held - outstanding_from(lines, lot.id)
+      and lot.counts.withdrawn == before[at].counts.withdrawn + outstanding_from(lines, lot.id)
+  }
 }

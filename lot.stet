@@ -72,3 +72,15 @@ internal fn Lot.withdraw(edit self, units: Units) { @counts.withdraw(units) }
 internal fn Lot.give_back(edit self, units: Units) { @counts.give_back(units) }
 
 internal fn Lot.discard(edit self, units: Units) { @counts.discard(units) }
+
+// The same delivery, of the same size, though its units may have moved.
+internal spec fn Lot.is_same_delivery<K: Owned + Equal, Data: Owned, Time: Plain + Ordered>(
+  self,
+  before: Lot<K, Data, Time>,
+) -> Bool {
+  @id == before.id
+    and @key == before.key
+    and @arrived == before.arrived
+    and @expires == before.expires
+    and @counts.received == before.counts.received
+}

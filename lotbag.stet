@@ -31,6 +31,7 @@ pub type Bag<K: Key + Copy + Owned, Data: Owned = (), Time: Plain + Key + Ordere
   ledger: Ledger<K, Data, Time>,
   shelves: Shelves<K, Time>,
 }
+  claim @shelves.list_only(@ledger.lots) and @shelves.list_all(@ledger.lots)
 
 pub fn Bag.new() -> Bag<K, Data, Time> { Bag { ledger: Ledger.new(), shelves: Shelves.new() } }
 
@@ -75,7 +76,12 @@ pub fn Bag.withdraw_all(
 ) -> ignorable Receipt<K, Time> fails Refusal<K> {
   id = @ledger.withdraw(@preview(needs, now), now, note)
   receipt = @ledger.receipts[Int(id)]
-  for line in receipt.lines { @shelves.refile(@ledger.lots[Int(line.lot)]) }
+  for line in receipt.lines {
+    invariant @shelves.list_only(@ledger.lots) and @shelves.list_all(@ledger.lots)
+
+    @shelves.refile(@ledger.lots[Int(line.lot)])
+  }
+
   receipt
 }
 
@@ -127,10 +133,10 @@ fn Bag.give_back_within(edit self, id: ReceiptId, scope: Scope<K>, quantity: Int
 }
 
 fn Bag.give_back_line(edit self, id: ReceiptId, position: Int, units: Units) -> Portion {
+  lot = @line(id, position).lot
   @ledger.give_back(id, position, units)
-  lot = @ledger.lots[Int(@line(id, position).lot)]
-  @shelves.refile(lot)
-  Portion { lot: lot.id, units }
+  @shelves.refile(@ledger.lots[Int(lot)])
+  Portion { lot, units }
 }
 
 fn Bag.line(self, id: ReceiptId, position: Int) -> read Line<K> {

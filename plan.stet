@@ -1,5 +1,6 @@
 // Chooses the lots for a withdrawal. It only reads the bag, so a refusal has nothing to undo.
 
+import ./ledger { is_from_usable_lot }
 import ./lot { Lot, LotId, Units }
 import ./receipt { Line }
 import ./refusal { Refusal, Shortage }
@@ -30,6 +31,11 @@ internal fn plan<K: Key + Copy + Owned, Data: Owned, Time: Plain + Key + Ordered
   shelves: Shelves<K, Time>,
   now: Time,
 ) -> List<Line<K>> fails Refusal<K> {
+  proved require every at, lot in lots { Int(lot.id) == at }
+  claim if succeeds {
+    every line in result { line.returned == 0 and is_from_usable_lot(line, lots, now) }
+  }
+
   var lines = List<Line<K>>(), reserved: Reserved = Map()
   for position, need in needs {
     lines.append(meet(need, position, lots, shelves, now, edit reserved))

@@ -33,6 +33,8 @@ internal fn Line.give_back(edit self, units: Units) {
 
 // The units that these lines have taken from a lot, and not returned.
 pub spec fn outstanding_from<K: Owned>(lines: [Line<K>], lot: LotId) -> Int {
+  claim result >= 0
+
   lines.sum(line => if line.lot == lot { line.taken - line.returned } else { 0 })
 }
 

@@ -14,7 +14,7 @@ internal data Rank<Time: Plain> { is_undated: Bool, time: Time, arrived: Time, l
 
 Rank is Ordered
 
-fn rank<K: Owned, Data: Owned, Time: Plain + Ordered>(
+internal fn rank<K: Owned, Data: Owned, Time: Plain + Ordered>(
   lot: Lot<K, Data, Time>,
   order: Order,
 ) -> Rank<Time> {
@@ -29,6 +29,7 @@ fn rank<K: Owned, Data: Owned, Time: Plain + Ordered>(
 internal type Queue<Time: Plain + Key + Ordered> = SortedMap<Rank<Time>, ()>
 
 type Shelf<Time: Plain + Key + Ordered> { by_arrival: Queue<Time>, by_expiry: Queue<Time> }
+  claim @by_arrival.is_valid() and @by_expiry.is_valid()
 
 fn Shelf.new() -> Shelf<Time> {
   Shelf { by_arrival: SortedMap.new(), by_expiry: SortedMap.new() }
@@ -55,6 +56,19 @@ internal fn Shelves.refile<K: Key + Copy + Owned, Time: Plain + Key + Ordered, D
   edit self,
   lot: Lot<K, Data, Time>,
 ) {
+  claim every order: Order {
+    @has(lot.key, order, rank(lot, order)) == (lot.counts.held > 0)
+  }
+
+  claim every key: K {
+    every order: Order {
+      every at: Rank<Time> {
+        (key == lot.key and at == rank(lot, order))
+          or @has(key, order, at) == (old self).has(key, order, at)
+      }
+    }
+  }
+
   edit shelf = @by_key.get_or_insert(lot.key, Shelf.new())
   set_listed(edit shelf.by_arrival, rank(lot, :oldest), lot.counts.held > 0)
   set_listed(edit shelf.by_expiry, rank(lot, :earliest_expiry), lot.counts.held > 0)
@@ -65,5 +79,44 @@ fn set_listed<Time: Plain + Key + Ordered>(
   at: Rank<Time>,
   is_listed: Bool,
 ) {
+  proved require queue.is_valid()
+  claim queue.is_valid() and queue.has(at) == is_listed
+  claim every other: Rank<Time> { other == at or queue.has(other) == (old queue).has(other) }
+
   _ = if is_listed { queue.put(at, ()) } else { queue.remove(at) }
+}
+
+internal spec fn Shelves.has(self, key: K, order: Order, at: Rank<Time>) -> Bool {
+  opaque
+  @queue(key, order) is some(queue) and queue.has(at)
+}
+
+// Whatever is listed is a lot, under its own key and at its own rank.
+internal spec fn Shelves.list_only<K: Key + Copy + Owned, Time: Plain + Key + Ordered, Data: Owned>(
+  self,
+  lots: [Lot<K, Data, Time>],
+) -> Bool {
+  every key: K {
+    every order: Order {
+      every at: Rank<Time> {
+        if @has(key, order, at) {
+          0 <= Int(at.lot) < lots.size
+            and lots[Int(at.lot)].key == key
+            and rank(lots[Int(at.lot)], order) == at
+        }
+      }
+    }
+  }
+}
+
+// Each lot that holds units is listed.
+internal spec fn Shelves.list_all<K: Key + Copy + Owned, Time: Plain + Key + Ordered, Data: Owned>(
+  self,
+  lots: [Lot<K, Data, Time>],
+) -> Bool {
+  every lot in lots {
+    every order: Order {
+      if lot.counts.held > 0 { @has(lot.key, order, rank(lot, order)) }
+    }
+  }
 }
