@@ -2,9 +2,9 @@
 
 pub module
 
-import ./ledger { Ledger }
+import ./ledger { Ledger, are_withdrawn, is_from_usable_lot }
 import ./lot as lot_types
-import ./plan as plan_types { plan }
+import ./plan as plan_types { meets, plan }
 import ./receipt as receipt_types { Scope }
 import ./refusal as refusal_types
 import ./shelf as shelf_types { Shelves }
@@ -64,6 +64,13 @@ pub fn Bag.withdraw(
   single_lot: Bool = false,
   take choice: Choice = :any_lot,
 ) -> ignorable Receipt<K, Time> fails Refusal<K> {
+  claim if fails { identical(self, old self) }
+  claim if succeeds {
+    meets(result.lines, [Need { key, quantity, order, single_lot, choice: old choice }])
+      and result.lines.all(line => is_from_usable_lot(line, @all_lots(), now))
+      and are_withdrawn(result.lines, (old self).all_lots(), @all_lots())
+  }
+
   @withdraw_all([Need { key, quantity, order, single_lot, choice }], now, note)
 }
 
@@ -74,6 +81,24 @@ pub fn Bag.withdraw_all(
   now: Time,
   note: Str = "",
 ) -> ignorable Receipt<K, Time> fails Refusal<K> {
+  // A refusal takes nothing.
+  claim if fails { identical(self, old self) }
+
+  // Otherwise the receipt has exactly what was asked for, and none of it from an expired lot.
+  claim if succeeds { meets(result.lines, needs) }
+  claim if succeeds {
+    result.lines.all(line => is_from_usable_lot(line, @all_lots(), now))
+  }
+
+  // The receipt is filed, and each lot gives up just what it shows.
+  claim if succeeds {
+    @all_receipts() == (old self).all_receipts() + [result] and result.at == now
+  }
+
+  claim if succeeds {
+    are_withdrawn(result.lines, (old self).all_lots(), @all_lots())
+  }
+
   id = @ledger.withdraw(@preview(needs, now), now, note)
   receipt = @ledger.receipts[Int(id)]
   for line in receipt.lines {

@@ -2,7 +2,7 @@
 
 import ./ledger { is_from_usable_lot }
 import ./lot { Lot, LotId, Units }
-import ./receipt { Line }
+import ./receipt { Line, outstanding_from }
 import ./refusal { Refusal, Shortage }
 import ./shelf { Order, Shelves }
 
@@ -31,13 +31,19 @@ internal fn plan<K: Key + Copy + Owned, Data: Owned, Time: Plain + Key + Ordered
   shelves: Shelves<K, Time>,
   now: Time,
 ) -> List<Line<K>> fails Refusal<K> {
-  proved require every at, lot in lots { Int(lot.id) == at }
+  proved require are_indexed(lots, shelves)
+  claim if succeeds { meets(result, needs) }
+  claim if succeeds { result.all(line => is_from_usable_lot(line, lots, now)) }
   claim if succeeds {
-    every line in result { line.returned == 0 and is_from_usable_lot(line, lots, now) }
+    lots.all(lot => outstanding_from(result, lot.id) <= lot.counts.held)
   }
 
   var lines = List<Line<K>>(), reserved: Reserved = Map()
   for position, need in needs {
+    invariant meets(lines, needs[..position])
+    invariant lines.all(line => is_from_usable_lot(line, lots, now))
+    invariant are_reserved(lines, Map(), reserved, lots)
+
     lines.append(meet(need, position, lots, shelves, now, edit reserved))
   }
 
@@ -52,12 +58,26 @@ fn meet<K: Key + Copy + Owned, Data: Owned, Time: Plain + Key + Ordered>(
   now: Time,
   edit reserved: Reserved,
 ) -> List<Line<K>> fails Refusal<K> {
+  proved require are_indexed(lots, shelves),
+    lots.all(lot => (reserved.get(lot.id) else 0) <= lot.counts.held)
+  claim if succeeds { result.sum(line => line.taken) == need.quantity }
+  claim if succeeds {
+    result.all(line => line.need == position and suits(line, need))
+  }
+
+  claim if succeeds { result.all(line => is_from_usable_lot(line, lots, now)) }
+  claim if succeeds { are_reserved(result, old reserved, reserved, lots) }
+
   wanted = Units.of(need.quantity) else fail :negative_quantity(need.quantity)
   var search = Search { need, position, missing: wanted }
 
   // Every listed lot is checked, so that a wrong one is noticed before the day that it's needed.
   if need.choice is :preferring(listed) | :only(listed) {
     for id in listed {
+      invariant search.need == need and search.position == position
+      invariant search.lines.all(line => is_from_usable_lot(line, lots, now))
+      invariant are_reserved(search.lines, old reserved, reserved, lots)
+
       lot = lots.get(Int(id)) else fail :unknown_lot(id)
       if lot.key != need.key { fail :lot_of_another_key(id) }
       search.draw(lot, now, edit reserved)
@@ -66,6 +86,11 @@ fn meet<K: Key + Copy + Owned, Data: Owned, Time: Plain + Key + Ordered>(
 
   if need.choice is not :only(_) and shelves.queue(need.key, need.order) is some(queue) {
     for entry in queue.iter() {
+      invariant search.need == need and search.position == position
+      invariant search.lines.all(line => is_from_usable_lot(line, lots, now))
+      invariant are_reserved(search.lines, old reserved, reserved, lots)
+      invariant _rest.entries().all(later => shelves.has(need.key, need.order, later.key))
+
       if search.missing == 0 { break }
       search.draw(lots[Int(entry.key.lot)], now, edit reserved)
     }
@@ -83,6 +108,9 @@ type Search<K: Key + Copy + Owned> {
   missing: Units,
   largest_spare: Units = 0,
 }
+  claim @lines.sum(line => line.taken) + @missing == @need.quantity
+  claim @lines.all(line => line.need == @position and suits(line, @need))
+  claim if @need.single_lot { @missing == 0 or @missing == @need.quantity }
 
 // Takes what a lot can give toward the missing units.
 fn Search.draw<K: Key + Copy + Owned, Data: Owned, Time: Plain + Ordered>(
@@ -91,6 +119,8 @@ fn Search.draw<K: Key + Copy + Owned, Data: Owned, Time: Plain + Ordered>(
   now: Time,
   edit reserved: Reserved,
 ) {
+  proved require allows(@need, lot.key, lot.id)
+
   if lot.is_expired(now) { return }
   spare = lot.counts.held - (reserved.get(lot.id) else 0)
   @largest_spare = max(@largest_spare, spare)
@@ -106,4 +136,47 @@ fn Search.refusal(self) -> Refusal<K> {
   available = if @need.single_lot { @largest_spare } else { @need.quantity - @missing }
   shortage = Shortage { need: @position, key: @need.key, wanted: @need.quantity, available }
   if @need.single_lot { :no_lot_large_enough(shortage) } else { :not_enough(shortage) }
+}
+
+// The claims above are written in terms of these definitions, which are never compiled.
+
+// Each need gets exactly its quantity, on lines that suit it, and there are no other lines.
+internal spec fn meets<K: Key + Owned>(lines: [Line<K>], needs: [Need<K>]) -> Bool {
+  lines.all(line => 0 <= line.need < needs.size and suits(line, needs[line.need]))
+    and every position, need in needs {
+      lines.sum(line => if line.need == position { line.taken } else { 0 }) == need.quantity
+    }
+}
+
+spec fn suits<K: Key + Owned>(line: Line<K>, need: Need<K>) -> Bool {
+  allows(need, line.key, line.lot)
+    and line.taken > 0
+    and line.returned == 0
+    and (if need.single_lot { line.taken == need.quantity })
+}
+
+spec fn allows<K: Key + Owned>(need: Need<K>, key: K, lot: LotId) -> Bool {
+  key == need.key and (if need.choice is :only(listed) { listed.has(lot) })
+}
+
+spec fn are_indexed<K: Key + Copy + Owned, Data: Owned, Time: Plain + Key + Ordered>(
+  lots: [Lot<K, Data, Time>],
+  shelves: Shelves<K, Time>,
+) -> Bool {
+  (every at, lot in lots { Int(lot.id) == at })
+    and shelves.list_only(lots)
+    and shelves.list_all(lots)
+}
+
+// The lines' units have been added to those reserved, and each lot holds enough for them.
+spec fn are_reserved<K: Owned, Data: Owned, Time: Plain + Ordered>(
+  lines: [Line<K>],
+  before: Reserved,
+  after: Reserved,
+  lots: [Lot<K, Data, Time>],
+) -> Bool {
+  every lot in lots {
+    (after.get(lot.id) else 0) == (before.get(lot.id) else 0) + outstanding_from(lines, lot.id)
+      and (after.get(lot.id) else 0) <= lot.counts.held
+  }
 }

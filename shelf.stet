@@ -43,6 +43,9 @@ internal fn Shelves.new() -> Shelves<K, Time> { Shelves { by_key: Map() } }
 
 internal fn Shelves.queue(self, key: K, order: Order) -> read Queue<Time>? {
   from self
+  claim if result is some(queue) {
+    queue.is_valid() and queue.entries().all(entry => @has(key, order, entry.key))
+  }
 
   shelf = try @by_key.get(key)
   match order {
@@ -88,7 +91,8 @@ fn set_listed<Time: Plain + Key + Ordered>(
 
 internal spec fn Shelves.has(self, key: K, order: Order, at: Rank<Time>) -> Bool {
   opaque
-  @queue(key, order) is some(queue) and queue.has(at)
+  @by_key.get(key) is some(shelf)
+    and (if order == :oldest { shelf.by_arrival.has(at) } else { shelf.by_expiry.has(at) })
 }
 
 // Whatever is listed is a lot, under its own key and at its own rank.
