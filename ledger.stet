@@ -122,3 +122,27 @@ internal spec fn are_withdrawn<K: Owned + Equal, Data: Owned, Time: Plain + Orde
       and lot.counts.withdrawn == before[at].counts.withdrawn + outstanding_from(lines, lot.id)
   }
 }
+
+// Some units have come off one receipt, and each lot has gained just those that had come from it.
+internal spec fn Ledger.is_after_return(
+  self,
+  before: Ledger<K, Data, Time>,
+  id: ReceiptId,
+) -> Bool {
+  if not (0 <= Int(id) < @receipts.size == before.receipts.size) { return false }
+  lines = @receipts[Int(id)].lines
+  old_lines = before.receipts[Int(id)].lines
+
+  (every at, receipt in @receipts { at == Int(id) or receipt == before.receipts[at] })
+    and lines.size == old_lines.size
+    and (every at, line in lines {
+      line.is_after_return(old_lines[at], line.returned - old_lines[at].returned)
+    })
+    and @lots.size == before.lots.size
+    and every at, lot in @lots {
+      lot.is_same_delivery(before.lots[at])
+        and lot.counts.discarded == before.lots[at].counts.discarded
+        and lot.counts.held - before.lots[at].counts.held
+          == outstanding_from(old_lines, lot.id) - outstanding_from(lines, lot.id)
+    }
+}

@@ -5,7 +5,7 @@ pub module
 import ./ledger { Ledger, are_withdrawn, is_from_usable_lot }
 import ./lot as lot_types
 import ./plan as plan_types { meets, plan }
-import ./receipt as receipt_types { Scope }
+import ./receipt as receipt_types { Scope, is_in, outstanding_in }
 import ./refusal as refusal_types
 import ./shelf as shelf_types { Shelves }
 
@@ -119,20 +119,44 @@ pub fn Bag.preview(self, needs: [Need<K>], now: Time) -> List<Line<K>> fails Ref
 // last ones taken go back first, as if fewer had been withdrawn.
 pub fn Bag.give_back(edit self, id: ReceiptId, key: K, quantity: Int) -> ignorable List<Portion>
     fails Refusal<K> {
+  // A return is refused just when it's negative or exceeds its receipt, and then changes nothing.
+  claim succeeds
+    == ((old self).receipt(id) is not none
+      and 0 <= quantity <= (old self).returnable(id, :of_key(key)))
+  claim if fails { identical(self, old self) }
+
+  // Otherwise that many units come off the receipt, and each goes back to its own lot.
+  claim if succeeds { @has_returned(old self, id, :of_key(key), quantity) }
+
   @give_back_within(id, :of_key(key), quantity)
 }
 
 // Returns units to one of the lots on a receipt, for when you know which lot they came from.
 pub fn Bag.give_back_to_lot(edit self, id: ReceiptId, lot: LotId, quantity: Int) fails Refusal<K> {
+  claim succeeds
+    == ((old self).receipt(id) is not none
+      and 0 <= quantity <= (old self).returnable(id, :of_lot(lot)))
+  claim if fails { identical(self, old self) }
+  claim if succeeds { @has_returned(old self, id, :of_lot(lot), quantity) }
+
   _ = @give_back_within(id, :of_lot(lot), quantity)
 }
 
 // Returns all that's still outstanding on a receipt, and says which lots it went to.
 pub fn Bag.give_back_all(edit self, id: ReceiptId) -> ignorable List<Portion> fails Refusal<K> {
+  claim fails == ((old self).receipt(id) is none)
+  claim if fails { identical(self, old self) }
+  claim if succeeds { @lines(id).all(line => line.returned == line.taken) }
+
+  claim if succeeds { @ledger.is_after_return(old @ledger, id) }
+
   line_count = @receipt(id)?.lines.size else fail :unknown_receipt(id)
   var portions = List<Portion>()
   for position in reverse 0..line_count {
-    units = @line(id, position).outstanding()
+    invariant @ledger.is_after_return(old @ledger, id)
+    invariant @lines(id)[position..].all(line => line.returned == line.taken)
+
+    units = @lines(id)[position].outstanding()
     if units > 0 { portions.push(@give_back_line(id, position, units)) }
   }
 
@@ -141,14 +165,28 @@ pub fn Bag.give_back_all(edit self, id: ReceiptId) -> ignorable List<Portion> fa
 
 fn Bag.give_back_within(edit self, id: ReceiptId, scope: Scope<K>, quantity: Int) -> List<Portion>
     fails Refusal<K> {
+  claim succeeds
+    == ((old self).receipt(id) is not none and 0 <= quantity <= (old self).returnable(id, scope))
+  claim if fails { identical(self, old self) }
+  claim if succeeds { @has_returned(old self, id, scope, quantity) }
+
   var left = Units.of(quantity) else fail :negative_quantity(quantity)
   receipt = @receipt(id) else fail :unknown_receipt(id)
-  limit = receipt.lines.sum(line => if scope.covers(line) { line.outstanding() } else { 0 })
+  limit = scope.returnable(receipt.lines)
   if quantity > limit { fail :exceeds_receipt(Excess { quantity, limit }) }
 
   var portions = List<Portion>()
   for position in reverse 0..receipt.lines.size {
-    line = @line(id, position)
+    invariant @ledger.is_after_return(old @ledger, id)
+    invariant @lines(id)[..position] == (old self).lines(id)[..position]
+    invariant every at, line in @lines(id) {
+      is_in(line, scope) or line == (old self).lines(id)[at]
+    }
+
+    invariant outstanding_in(@lines(id), scope) == limit - quantity + left
+    invariant left <= outstanding_in((old self).lines(id)[..position], scope)
+
+    line = @lines(id)[position]
     units = if scope.covers(line) { min(left, line.outstanding()) } else { 0 }
     if units > 0 { portions.push(@give_back_line(id, position, units)) }
     left -= units
@@ -158,15 +196,17 @@ fn Bag.give_back_within(edit self, id: ReceiptId, scope: Scope<K>, quantity: Int
 }
 
 fn Bag.give_back_line(edit self, id: ReceiptId, position: Int, units: Units) -> Portion {
-  lot = @line(id, position).lot
+  claim @ledger.is_after_return(old @ledger, id)
+  claim @lines(id)[position].is_after_return((old self).lines(id)[position], units)
+  claim @lines(id) == (old self).lines(id).with_item_at(position, @lines(id)[position])
+
+  lot = @lines(id)[position].lot
   @ledger.give_back(id, position, units)
   @shelves.refile(@ledger.lots[Int(lot)])
   Portion { lot, units }
 }
 
-fn Bag.line(self, id: ReceiptId, position: Int) -> read Line<K> {
-  @ledger.receipts[Int(id)].lines[position]
-}
+fn Bag.lines(self, id: ReceiptId) -> [Line<K>] { @ledger.receipts[Int(id)].lines }
 
 // Writes off units that a lot holds, whether or not it has expired. This can't be undone.
 pub fn Bag.discard(edit self, id: LotId, quantity: Int) fails Refusal<K> {
@@ -237,3 +277,23 @@ pub fn Bag.all_receipts(self) -> [Receipt<K, Time>] { @ledger.receipts }
 // Says where a lot's units went, with an entry for each receipt's line that took some, in the order
 // that they were issued. Returns none if there's no such lot.
 pub fn Bag.destinations(self, id: LotId) -> List<Destination<Time>>? { @ledger.destinations(id) }
+
+// What a receipt still has outstanding, on the lines that a return is for.
+spec fn Bag.returnable(self, id: ReceiptId, scope: Scope<K>) -> Int {
+  if @receipt(id) is some(receipt) { outstanding_in(receipt.lines, scope) } else { 0 }
+}
+
+// This many units have gone back to their lots, all of them from the lines that the return was for.
+spec fn Bag.has_returned(
+  self,
+  before: Bag<K, Data, Time>,
+  id: ReceiptId,
+  scope: Scope<K>,
+  quantity: Int,
+) -> Bool {
+  @ledger.is_after_return(before.ledger, id)
+    and @returnable(id, scope) == before.returnable(id, scope) - quantity
+    and every position, line in @lines(id) {
+      is_in(line, scope) or line == before.lines(id)[position]
+    }
+}

@@ -31,6 +31,14 @@ internal fn Line.give_back(edit self, units: Units) {
   @returned += units
 }
 
+// The same line, with this many more units returned.
+internal spec fn Line.is_after_return<K: Owned + Equal>(self, before: Line<K>, units: Int) -> Bool {
+  (@need, @lot, @taken) == (before.need, before.lot, before.taken)
+    and @key == before.key
+    and units >= 0
+    and @returned == before.returned + units
+}
+
 // The units that these lines have taken from a lot, and not returned.
 pub spec fn outstanding_from<K: Owned>(lines: [Line<K>], lot: LotId) -> Int {
   claim result >= 0
@@ -46,6 +54,31 @@ internal fn Scope.covers<K: Owned + Equal>(self, line: Line<K>) -> Bool {
     :of_key(key) => line.key == key
     :of_lot(lot) => line.lot == lot
   }
+}
+
+// The sum fits in an Int, since these lines are all of one key, and its total does.
+internal fn Scope.returnable<K: Owned + Equal>(self, lines: [Line<K>]) -> Int {
+  claim result == outstanding_in(lines, self)
+
+  var total = 0
+  for position, line in lines {
+    invariant total == outstanding_in(lines[..position], self)
+
+    if @covers(line) { total += line.outstanding() }
+  }
+
+  total
+}
+
+internal spec fn outstanding_in<K: Owned + Equal>(lines: [Line<K>], scope: Scope<K>) -> Int {
+  claim result >= 0
+
+  lines.sum(line => if is_in(line, scope) { line.taken - line.returned } else { 0 })
+}
+
+// This is `covers` again, so that a slip there would break a proof.
+internal spec fn is_in<K: Owned + Equal>(line: Line<K>, scope: Scope<K>) -> Bool {
+  (if scope is :of_key(key) { line.key == key }) and (if scope is :of_lot(lot) { line.lot == lot })
 }
 
 pub data Receipt<K: Owned, Time: Plain> {
