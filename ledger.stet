@@ -23,6 +23,9 @@ internal type Ledger<K: Key + Copy + Owned, Data: Owned, Time: Plain + Ordered> 
     lot.counts.withdrawn == @receipts.sum(receipt => outstanding_from(receipt.lines, lot.id))
   }
 
+  // Each key's totals are those of its lots.
+  claim every key: K { are_totals(@totals.get(key) else Counts.empty(), key, @lots) }
+
 // This spells out expiry for itself, so that a slip in `Lot.is_expired` would break a proof.
 pub spec fn is_from_usable_lot<K: Owned + Equal, Data: Owned, Time: Plain + Ordered>(
   line: Line<K>,
@@ -71,6 +74,7 @@ internal fn Ledger.withdraw(
   id = ReceiptId(@receipts.size)
   for position, line in lines {
     invariant are_withdrawn(lines[..position], old @lots, @lots)
+    invariant every key: K { are_totals(@totals.get(key) else Counts.empty(), key, @lots) }
 
     @lots[Int(line.lot)].withdraw(line.taken)
     @totals[line.key].withdraw(line.taken)
@@ -145,4 +149,30 @@ internal spec fn Ledger.is_after_return(
         and lot.counts.held - before.lots[at].counts.held
           == outstanding_from(old_lines, lot.id) - outstanding_from(lines, lot.id)
     }
+}
+
+// One lot has this many more units discarded, and no other count or receipt has changed.
+internal spec fn Ledger.is_after_discard(
+  self,
+  before: Ledger<K, Data, Time>,
+  id: LotId,
+  units: Int,
+) -> Bool {
+  @receipts == before.receipts and @lots.size == before.lots.size and every at, lot in @lots {
+    lot.is_same_delivery(before.lots[at])
+      and lot.counts.withdrawn == before.lots[at].counts.withdrawn
+      and lot.counts.discarded
+        == before.lots[at].counts.discarded + (if lot.id == id { units } else { 0 })
+  }
+}
+
+// The discarded units follow from the other three.
+spec fn are_totals<K: Owned + Equal, Data: Owned, Time: Plain + Ordered>(
+  counts: Counts,
+  key: K,
+  lots: [Lot<K, Data, Time>],
+) -> Bool {
+  counts.received == lots.sum(lot => if lot.key == key { lot.counts.received } else { 0 })
+    and counts.held == lots.sum(lot => if lot.key == key { lot.counts.held } else { 0 })
+    and counts.withdrawn == lots.sum(lot => if lot.key == key { lot.counts.withdrawn } else { 0 })
 }

@@ -44,6 +44,19 @@ pub fn Bag.add(
   arrived: Time,
   expires: Time? = none,
 ) -> ignorable LotId fails Refusal<K> {
+  claim succeeds == (0 <= quantity <= Int.max_value() - (old self).counts(key).received)
+  claim if fails { identical(self, old self) }
+  claim @all_receipts() == (old self).all_receipts()
+  claim if succeeds { identical(@all_lots()[..Int(result)], (old self).all_lots()) }
+  claim if succeeds {
+    @lot(result) is some(lot)
+      and lot.key == key
+      and lot.arrived == arrived
+      and lot.expires == expires
+      and lot.counts.received == quantity
+      and lot.counts.held == quantity
+  }
+
   units = Units.of(quantity) else fail :negative_quantity(quantity)
   if units > Int.max_value() - @counts(key).received { fail :too_many_units(key) }
 
@@ -210,6 +223,10 @@ fn Bag.lines(self, id: ReceiptId) -> [Line<K>] { @ledger.receipts[Int(id)].lines
 
 // Writes off units that a lot holds, whether or not it has expired. This can't be undone.
 pub fn Bag.discard(edit self, id: LotId, quantity: Int) fails Refusal<K> {
+  claim succeeds == ((old self).lot(id) is some(lot) and 0 <= quantity <= lot.counts.held)
+  claim if fails { identical(self, old self) }
+  claim if succeeds { @ledger.is_after_discard(old @ledger, id, quantity) }
+
   units = Units.of(quantity) else fail :negative_quantity(quantity)
   limit = @lot(id)?.counts.held else fail :unknown_lot(id)
   if quantity > limit { fail :exceeds_lot(Excess { quantity, limit }) }
@@ -219,19 +236,41 @@ pub fn Bag.discard(edit self, id: LotId, quantity: Int) fails Refusal<K> {
 
 // Discards all that the expired lots hold, and says what that was.
 pub fn Bag.discard_expired(edit self, now: Time) -> ignorable List<Portion> {
+  // Nothing that could still be used is thrown away.
+  claim every at, before in (old self).all_lots() {
+    before.is_expired(now) or @all_lots()[at].counts == before.counts
+  }
+
   var portions = List<Portion>()
-  for key, _ in @ledger.totals { portions.append(@expired(key, now)) }
-  for portion in portions { @write_off(portion.lot, portion.units) }
+  for key, _ in @ledger.totals {
+    invariant portions.all(portion => @has_expired(portion.lot, now))
+
+    portions.append(@expired(key, now))
+  }
+
+  for portion in portions {
+    invariant @all_lots().size == (old self).all_lots().size
+    invariant every at, before in (old self).all_lots() {
+      before.is_expired(now) or @all_lots()[at].counts == before.counts
+    }
+
+    @write_off(portion.lot, portion.units)
+  }
+
   portions
 }
 
 fn Bag.write_off(edit self, id: LotId, units: Units) {
+  claim @ledger.is_after_discard(old @ledger, id, units)
+
   @ledger.discard(id, units)
   @shelves.refile(@ledger.lots[Int(id)])
 }
 
 // What a key's expired lots still hold, from the earliest expiry on.
 fn Bag.expired(self, key: K, now: Time) -> List<Portion> {
+  claim result.all(portion => @has_expired(portion.lot, now))
+
   var portions = List<Portion>()
   queue = @shelves.queue(key, :earliest_expiry) else return portions
   for entry in queue.iter() {
@@ -277,6 +316,10 @@ pub fn Bag.all_receipts(self) -> [Receipt<K, Time>] { @ledger.receipts }
 // Says where a lot's units went, with an entry for each receipt's line that took some, in the order
 // that they were issued. Returns none if there's no such lot.
 pub fn Bag.destinations(self, id: LotId) -> List<Destination<Time>>? { @ledger.destinations(id) }
+
+spec fn Bag.has_expired(self, id: LotId, now: Time) -> Bool {
+  @lot(id) is some(lot) and lot.is_expired(now)
+}
 
 // What a receipt still has outstanding, on the lines that a return is for.
 spec fn Bag.returnable(self, id: ReceiptId, scope: Scope<K>) -> Int {
