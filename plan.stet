@@ -4,7 +4,7 @@ import ./ledger { is_from_usable_lot }
 import ./lot { Lot, LotId, Units }
 import ./receipt { Line, outstanding_from }
 import ./refusal { Refusal, Shortage }
-import ./shelf { Order, Shelves }
+import ./shelf { Order, Shelves, rank }
 
 // Which of a key's lots to use. A listed lot that's empty or expired is passed over.
 pub type Choice =
@@ -38,11 +38,17 @@ internal fn plan<K: Key + Copy + Owned, Data: Owned, Time: Plain + Key + Ordered
     lots.all(lot => outstanding_from(result, lot.id) <= lot.counts.held)
   }
 
+  claim if are_in_stock(needs, lots, now) { succeeds }
+
   var lines = List<Line<K>>(), reserved: Reserved = Map()
   for position, need in needs {
     invariant meets(lines, needs[..position])
     invariant lines.all(line => is_from_usable_lot(line, lots, now))
     invariant are_reserved(lines, Map(), reserved, lots)
+    invariant every key: K {
+      stock(key, lots, reserved, now)
+        == stock(key, lots, Map(), now) - demand(key, needs[..position])
+    }
 
     lines.append(meet(need, position, lots, shelves, now, edit reserved))
   }
@@ -67,6 +73,11 @@ fn meet<K: Key + Copy + Owned, Data: Owned, Time: Plain + Key + Ordered>(
 
   claim if succeeds { result.all(line => is_from_usable_lot(line, lots, now)) }
   claim if succeeds { are_reserved(result, old reserved, reserved, lots) }
+  claim if succeeds {
+    has_stock_fallen(need.key, need.quantity, old reserved, reserved, lots, now)
+  }
+
+  claim if is_plain(need) and need.quantity <= stock(need.key, lots, old reserved, now) { succeeds }
 
   wanted = Units.of(need.quantity) else fail :negative_quantity(need.quantity)
   var search = Search { need, position, missing: wanted }
@@ -77,10 +88,20 @@ fn meet<K: Key + Copy + Owned, Data: Owned, Time: Plain + Key + Ordered>(
       invariant search.need == need and search.position == position
       invariant search.lines.all(line => is_from_usable_lot(line, lots, now))
       invariant are_reserved(search.lines, old reserved, reserved, lots)
+      invariant has_stock_fallen(
+        need.key,
+        wanted - search.missing,
+        old reserved,
+        reserved,
+        lots,
+        now,
+      )
 
       lot = lots.get(Int(id)) else fail :unknown_lot(id)
       if lot.key != need.key { fail :lot_of_another_key(id) }
+      spec before = reserved
       search.draw(lot, now, edit reserved)
+      proof stock_falls(id, before, reserved, lots, now)
     }
   }
 
@@ -89,10 +110,27 @@ fn meet<K: Key + Copy + Owned, Data: Owned, Time: Plain + Key + Ordered>(
       invariant search.need == need and search.position == position
       invariant search.lines.all(line => is_from_usable_lot(line, lots, now))
       invariant are_reserved(search.lines, old reserved, reserved, lots)
+      invariant has_stock_fallen(
+        need.key,
+        wanted - search.missing,
+        old reserved,
+        reserved,
+        lots,
+        now,
+      )
       invariant _rest.entries().all(later => shelves.has(need.key, need.order, later.key))
+      invariant if is_plain(need) and search.missing > 0 {
+        every lot in lots {
+          if lot.key == need.key and spare(lot, reserved, now) > 0 {
+            _rest.entries().any(later => later.key == rank(lot, need.order))
+          }
+        }
+      }
 
       if search.missing == 0 { break }
+      spec before = reserved
       search.draw(lots[Int(entry.key.lot)], now, edit reserved)
+      proof stock_falls(entry.key.lot, before, reserved, lots, now)
     }
   }
 
@@ -122,9 +160,9 @@ fn Search.draw<K: Key + Copy + Owned, Data: Owned, Time: Plain + Ordered>(
   proved require allows(@need, lot.key, lot.id)
 
   if lot.is_expired(now) { return }
-  spare = lot.counts.held - (reserved.get(lot.id) else 0)
-  @largest_spare = max(@largest_spare, spare)
-  taken = min(@missing, spare)
+  spare_units = lot.counts.held - (reserved.get(lot.id) else 0)
+  @largest_spare = max(@largest_spare, spare_units)
+  taken = min(@missing, spare_units)
   if taken == 0 or (@need.single_lot and taken < @missing) { return }
 
   @lines.push(Line.new(@position, lot.key, lot.id, taken))
@@ -179,4 +217,81 @@ spec fn are_reserved<K: Owned, Data: Owned, Time: Plain + Ordered>(
     (after.get(lot.id) else 0) == (before.get(lot.id) else 0) + outstanding_from(lines, lot.id)
       and (after.get(lot.id) else 0) <= lot.counts.held
   }
+}
+
+// A need that any of its key's lots can go toward.
+spec fn is_plain<K: Owned>(need: Need<K>) -> Bool {
+  need.quantity >= 0 and not need.single_lot and need.choice is :any_lot
+}
+
+// The needs are all plain, and each key's unexpired lots hold all that's asked of that key.
+internal spec fn are_in_stock<K: Key + Owned, Data: Owned, Time: Plain + Ordered>(
+  needs: [Need<K>],
+  lots: [Lot<K, Data, Time>],
+  now: Time,
+) -> Bool {
+  needs.all(need => is_plain(need) and demand(need.key, needs) <= stock(need.key, lots, Map(), now))
+}
+
+spec fn demand<K: Key + Owned>(key: K, needs: [Need<K>]) -> Int {
+  needs.sum(need => if need.key == key { need.quantity } else { 0 })
+}
+
+spec fn spare<K: Owned, Data: Owned, Time: Plain + Ordered>(
+  lot: Lot<K, Data, Time>,
+  reserved: Reserved,
+  now: Time,
+) -> Int {
+  if lot.expires is some(expiry) and expiry <= now {
+    0
+  } else {
+    lot.counts.held - (reserved.get(lot.id) else 0)
+  }
+}
+
+spec fn stock<K: Key + Owned, Data: Owned, Time: Plain + Ordered>(
+  key: K,
+  lots: [Lot<K, Data, Time>],
+  reserved: Reserved,
+  now: Time,
+) -> Int {
+  lots.sum(lot => if lot.key == key { spare(lot, reserved, now) } else { 0 })
+}
+
+// One key's stock has fallen by this many units, and no other's has changed.
+spec fn has_stock_fallen<K: Key + Owned, Data: Owned, Time: Plain + Ordered>(
+  key: K,
+  units: Int,
+  before: Reserved,
+  after: Reserved,
+  lots: [Lot<K, Data, Time>],
+  now: Time,
+) -> Bool {
+  every each_key: K {
+    stock(each_key, lots, after, now)
+      == stock(each_key, lots, before, now) - (if each_key == key { units } else { 0 })
+  }
+}
+
+proof fn stock_falls<K: Key + Owned, Data: Owned, Time: Plain + Ordered>(
+  id: LotId,
+  before: Reserved,
+  after: Reserved,
+  lots: [Lot<K, Data, Time>],
+  now: Time,
+) {
+  require 0 <= Int(id) < lots.size
+  require every at, lot in lots {
+    at == Int(id) or spare(lot, before, now) == spare(lot, after, now)
+  }
+
+  spec drawn = lots[Int(id)]
+  claim has_stock_fallen(
+    drawn.key,
+    spare(drawn, before, now) - spare(drawn, after, now),
+    before,
+    after,
+    lots,
+    now,
+  )
 }

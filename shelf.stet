@@ -47,6 +47,12 @@ internal fn Shelves.queue(self, key: K, order: Order) -> read Queue<Time>? {
     queue.is_valid() and queue.entries().all(entry => @has(key, order, entry.key))
   }
 
+  claim every at: Rank<Time> {
+    if @has(key, order, at) {
+      result is some(queue) and queue.entries().any(entry => entry.key == at)
+    }
+  }
+
   shelf = try @by_key.get(key)
   match order {
     :oldest => shelf.by_arrival
