@@ -4,7 +4,7 @@ pub module
 
 import ./ledger { Ledger, are_withdrawn, is_from_usable_lot }
 import ./lot as lot_types
-import ./plan as plan_types { are_in_stock, meets, plan }
+import ./plan as plan_types { are_in_order, are_in_stock, meets, plan }
 import ./receipt as receipt_types { Scope, is_in, outstanding_in }
 import ./refusal as refusal_types
 import ./shelf as shelf_types { Shelves }
@@ -103,8 +103,11 @@ pub fn Bag.withdraw_all(
     result.lines.all(line => is_from_usable_lot(line, @all_lots(), now))
   }
 
-  // It isn't refused while there's enough.
+  // It isn't refused while there's enough, and it uses the lots in the order that was asked for.
   claim if are_in_stock(needs, (old self).all_lots(), now) { succeeds }
+  claim if succeeds {
+    are_in_order(result.lines, needs, (old self).all_lots(), now)
+  }
 
   // The receipt is filed, and each lot gives up just what it shows.
   claim if succeeds {

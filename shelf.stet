@@ -95,6 +95,28 @@ fn set_listed<Time: Plain + Key + Ordered>(
   _ = if is_listed { queue.put(at, ()) } else { queue.remove(at) }
 }
 
+// What each order means, in words of its own, so that a slip in `rank` would break a proof.
+internal spec fn goes_before<K: Owned, Data: Owned, Time: Plain + Ordered>(
+  a: Lot<K, Data, Time>,
+  b: Lot<K, Data, Time>,
+  order: Order,
+) -> Bool {
+  if order == :earliest_expiry and a.expires != b.expires {
+    a.expires is some(first) and (if b.expires is some(second) { first < second })
+  } else {
+    a.arrived < b.arrived or (a.arrived == b.arrived and a.id < b.id)
+  }
+}
+
+proof fn ranks_follow_order<K: Owned, Data: Owned, Time: Plain + Ordered>(
+  a: Lot<K, Data, Time>,
+  b: Lot<K, Data, Time>,
+  order: Order,
+) {
+  about goes_before(a, b, order)
+  claim goes_before(a, b, order) == (rank(a, order) < rank(b, order))
+}
+
 internal spec fn Shelves.has(self, key: K, order: Order, at: Rank<Time>) -> Bool {
   opaque
   @by_key.get(key) is some(shelf)
