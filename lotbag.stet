@@ -77,10 +77,14 @@ pub fn Bag.withdraw(
   single_lot: Bool = false,
   take choice: Choice = :any_lot,
 ) -> ignorable Receipt<K, Time> fails Refusal<K> {
+  spec needs = [Need { key, quantity, order, single_lot, choice: old choice }]
+
   claim if fails { identical(self, old self) }
+  claim if are_in_stock(needs, (old self).all_lots(), now) { succeeds }
   claim if succeeds {
-    meets(result.lines, [Need { key, quantity, order, single_lot, choice: old choice }])
+    meets(result.lines, needs)
       and result.lines.all(line => is_from_usable_lot(line, @all_lots(), now))
+      and are_in_order(result.lines, needs, (old self).all_lots(), now)
       and are_withdrawn(result.lines, (old self).all_lots(), @all_lots())
   }
 
