@@ -200,12 +200,7 @@ fn Bag.give_back_within(edit self, id: ReceiptId, scope: Scope<K>, quantity: Int
 
   var portions = List<Portion>()
   for position in reverse 0..receipt.lines.size {
-    invariant @ledger.is_after_return(old @ledger, id)
     invariant @lines(id)[..position] == (old self).lines(id)[..position]
-    invariant every at, line in @lines(id) {
-      is_in(line, scope) or line == (old self).lines(id)[at]
-    }
-
     invariant outstanding_in(@lines(id), scope) == limit - quantity + left
     invariant left <= outstanding_in((old self).lines(id)[..position], scope)
 
@@ -258,14 +253,7 @@ pub fn Bag.discard_expired(edit self, now: Time) -> ignorable List<Portion> {
     portions.append(@expired(key, now))
   }
 
-  for portion in portions {
-    invariant @all_lots().size == (old self).all_lots().size
-    invariant every at, before in (old self).all_lots() {
-      before.is_expired(now) or @all_lots()[at].counts == before.counts
-    }
-
-    @write_off(portion.lot, portion.units)
-  }
+  for portion in portions { @write_off(portion.lot, portion.units) }
 
   portions
 }

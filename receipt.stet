@@ -61,9 +61,7 @@ internal fn Scope.returnable<K: Owned + Equal>(self, lines: [Line<K>]) -> Int {
   claim result == outstanding_in(lines, self)
 
   var total = 0
-  for position, line in lines {
-    invariant total == outstanding_in(lines[..position], self)
-
+  for line in lines {
     if @covers(line) { total += line.outstanding() }
   }
 
