@@ -27,7 +27,7 @@ internal type Ledger<K: Key + Copy + Owned, Data: Owned, Time: Plain + Ordered> 
   claim every key: K { are_totals(@totals.get(key) else Counts.empty(), key, @lots) }
 
 // This spells out expiry for itself, so that a slip in `Lot.is_expired` would break a proof.
-pub spec fn is_from_usable_lot<K: Owned + Equal, Data: Owned, Time: Plain + Ordered>(
+internal spec fn is_from_usable_lot<K: Owned + Equal, Data: Owned, Time: Plain + Ordered>(
   line: Line<K>,
   lots: [Lot<K, Data, Time>],
   now: Time,

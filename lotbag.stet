@@ -170,7 +170,6 @@ pub fn Bag.give_back_all(edit self, id: ReceiptId) -> ignorable List<Portion> fa
   claim fails == ((old self).receipt(id) is none)
   claim if fails { identical(self, old self) }
   claim if succeeds { @lines(id).all(line => line.returned == line.taken) }
-
   claim if succeeds { @ledger.is_after_return(old @ledger, id) }
 
   line_count = @receipt(id)?.lines.size else fail :unknown_receipt(id)
@@ -254,7 +253,6 @@ pub fn Bag.discard_expired(edit self, now: Time) -> ignorable List<Portion> {
   }
 
   for portion in portions { @write_off(portion.lot, portion.units) }
-
   portions
 }
 

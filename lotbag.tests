@@ -169,6 +169,16 @@ test "a need for a single lot is never split, or met from an expired one" {
   })
 }
 
+test "needs are served as they're listed, so an earlier one can spoil a later one's single lot" {
+  var pantry = Pantry.new()
+  pantry.add("yarn", 5, "big", arrived: 1)
+  pantry.add("yarn", 3, "small", arrived: 2)
+  loose = Need<Text> { key: "yarn", quantity: 3 }
+  matched = Need<Text> { key: "yarn", quantity: 5, single_lot: true }
+  expect pantry.withdraw_all([loose, matched], now: 2) fails :no_lot_large_enough(_)
+  expect items(pantry, pantry.preview([matched, loose], now: 2)) == "big:5 small:3"
+}
+
 // The ids of the lots of `dairy`.
 const lot_b = LotId(0)
 const lot_a = LotId(1)
@@ -307,4 +317,13 @@ test "a lot's units can be traced to the receipts that took them" {
     Destination { receipt: soup, at: 7, note: "soup", taken: 2, returned: 1 },
   ]
   expect (try pantry.destinations(lot_c)).is_empty() and pantry.destinations(LotId(4)) is none
+}
+
+test "an arrival only orders the lots, even if it's far ahead or after the expiry" {
+  var pantry = Pantry.new()
+  pantry.add("tea", 1, "ahead", arrived: Int.max_value())
+  pantry.add("tea", 1, "stale", arrived: 9, expires: Int.min_value())
+  pantry.add("tea", 0, "empty", arrived: 0)
+  receipt = pantry.withdraw("tea", 1, now: 0, order: each(Order.all))
+  expect items(pantry, receipt.lines) == "ahead:1" and pantry.available("tea", 0) == 0
 }

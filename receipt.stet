@@ -40,7 +40,7 @@ internal spec fn Line.is_after_return<K: Owned + Equal>(self, before: Line<K>, u
 }
 
 // The units that these lines have taken from a lot, and not returned.
-pub spec fn outstanding_from<K: Owned>(lines: [Line<K>], lot: LotId) -> Int {
+internal spec fn outstanding_from<K: Owned>(lines: [Line<K>], lot: LotId) -> Int {
   claim result >= 0
 
   lines.sum(line => if line.lot == lot { line.taken - line.returned } else { 0 })
