@@ -3,6 +3,8 @@
 ## Open questions about the spec
 - **Is a lot usable at the very time of its expiry?** We say no, which is the safer reading. With dates, a lot that's good through the 10th is given the 11th as its expiry.
 - **What is withdrawing by "preference"?** The spec names it once, and doesn't say more. Here the caller lists the lots that they prefer, best first, and says whether other lots will do.
+- **Which lots get a partial return that names only a key?** We say those that were taken from last, as if fewer had been withdrawn. By expiry, those are the freshest, so a caller who is putting back older units has to name their lot.
+- **Should a withdrawal rearrange its needs to make them fit?** We say no, since packing single-lot needs is a search whose result would be hard to predict. So a withdrawal that names a key twice, with `single_lot` or a `choice`, can be refused though another order would have worked.
 
 ## Rules that must always hold
 1. No unit appears or vanishes. For every lot, the units held, withdrawn and discarded add up to the units received.
@@ -10,4 +12,14 @@
 3. A withdrawal gives me exactly what I asked for, under every key, or takes nothing.
 4. I can't return more than my receipt shows, however many times I try, and each unit goes back to the lot that it came from.
 5. The receipts account for every unit that's out of a lot.
-6. Lots are used in the order that I asked for, and I'm not refused while they can supply me.
+6. Lots are used in the order that I asked for, and no need is refused while what's left of them can meet it.
+
+## Other rules
+- A quantity of 0 is accepted everywhere. A need for 0 gets no line, and its withdrawal still gets a receipt. A negative quantity is refused.
+- A lot is refused if the units ever received under its key would no longer fit in an Int.
+- An arrival only orders the lots. A lot can be used as soon as it's added, even if its arrival is later than `now`, and one that has already expired can be added.
+- The bag trusts each `now` that it's given, even one that's earlier than the last.
+- A returned unit counts as held again, and its lot keeps its arrival and its expiry. A return to an expired lot is accepted, and those units can then only be discarded.
+- A listed lot that's unknown or under another key gets the withdrawal refused, even if it wouldn't have been needed. One that's empty, expired or listed twice is passed over.
+- A refusal reports the first need that couldn't be met.
+- A discard can't be undone.

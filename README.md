@@ -1,2 +1,85 @@
 # lotbag
-A keyed bag of whole quantities that remembers which lot each unit came from.
+A keyed bag of whole quantities that remembers which lot each unit came from. Use it for ingredients, spare parts or a game's resources, where things are counted by kind but each delivery has its own date and details.
+
+Add it to your program with `stet add PATH/TO/THIS/FOLDER local/lotbag`.
+
+```stet
+import local/lotbag { Bag, Need }
+
+fn main() {
+  // The keys are Texts, each lot's data is its supplier's name, and the time is a day's number.
+  var pantry = Bag<Text, Text, Int>.new()
+  pantry.add("flour", 10, "Old Mill", arrived: 1)
+  pantry.add("eggs", 12, "Hill Farm", arrived: 1, expires: 20)
+  brook = pantry.add("eggs", 6, "Brook Farm", arrived: 2, expires: 6)
+
+  cake: List<Need<Text>> = [
+    Need { key: "eggs", quantity: 8, order: :earliest_expiry },
+    Need { key: "flour", quantity: 5, single_lot: true },
+  ]
+
+  // This takes 6 of Brook Farm's eggs, 2 of Hill Farm's and the flour, or fails and takes nothing.
+  receipt = pantry.withdraw_all(cake, now: 3, note: "cake")
+  pantry.give_back(receipt.id, "eggs", 3)  // 2 go back to Hill Farm's lot, and 1 to Brook Farm's.
+
+  for to in pantry.destinations(brook) else panic("the lot was just added") {
+    // cake: 6 taken, 1 returned
+    Console.print("{to.note}: {to.taken} taken, {to.returned} returned")
+  }
+
+  // 12 eggs, since Brook Farm's has expired
+  Console.print("{pantry.available("eggs", now: 6)} eggs")
+}
+```
+demo/main.stet is a longer program, with dates, a preference, a refusal and a recall.
+
+## The bag
+A `Bag<K, Data, Time>` has keys of type K, and keeps a Data of any type with each lot. It has no clock, so you pass it the time, as a `Moment`, a `time.Date`, a turn's number or anything else that's plain and ordered. `Bag<K>` has no data, and uses Moments. **A lot is expired from the very time of its expiry,** so one that's good through the 10th expires on the 11th.
+
+| Call | What it does |
+|-|-|
+| `add(key, quantity, data, arrived, expires)` | Adds a lot, and returns its id. The expiry is optional. |
+| `withdraw(key, quantity, now, note, …)` | Withdraws units of one key, and returns a receipt with a line for each lot. It takes a need's options too. |
+| `withdraw_all(needs, now, note)` | Meets several needs on one receipt, or takes nothing. |
+| `preview(needs, now)` | Returns the lines that `withdraw_all` would, or its refusal, and changes nothing. |
+| `give_back(receipt, key, quantity)` | Returns units to their lots, the last taken first, and says which lots those were. |
+| `give_back_to_lot(receipt, lot, quantity)` | Returns units to one lot. Use it when you know which lot they came from. |
+| `give_back_all(receipt)` | Returns all that's still out on a receipt. |
+| `discard(lot, quantity)`, `discard_expired(now)` | Write units off. An expired lot's units count as held until then. |
+| `destinations(lot)` | Says which receipts took a lot's units, and how many came back. |
+| `available(key, now)` | Says how many units could be withdrawn. |
+| `counts(key)` | Gives the units received, held, withdrawn and discarded. Each lot has `counts` too. |
+| `lots(key, order)` | Lists a key's lots that hold units, even expired ones. |
+| `lot(id)`, `receipt(id)`, `all_lots()`, `all_receipts()`, `keys()` | Look things up. |
+
+A call that can't be done fails with a `Refusal`, which says why, and changes nothing. The receipt that a withdrawal returns is a copy, so call `receipt(id)` to see later returns. Ids count from 0 in each bag, so only use one with the bag that gave it.
+
+## Choosing lots
+| A need's option | Which lots it uses |
+|-|-|
+| `order: :oldest` | The earliest arrival first. This is the default. |
+| `order: :earliest_expiry` | The earliest expiry first, and then by arrival. Lots that never expire go last. |
+| `choice: :preferring(ids)` | These lots first, as they're listed, and then the others in order. |
+| `choice: :only(ids)` | These lots, as they're listed, and no others. |
+| `single_lot: true` | The first of them that has enough by itself. |
+
+Lots that tie go in the order that they were added. To prefer lots by their data, rank them yourself, as in `pantry.lots("flour").sorted_by(lot => lot.data.price).map(lot => lot.id)`.
+
+Needs are served as they're listed, each from what the earlier ones left. So if a key comes up twice, put the fussier need first.
+
+## Costs
+A withdrawal's time goes by the lots that it looks at, and not by the bag's history. With half a million lots under one key, an add, a small withdrawal or a return takes about 2 microseconds. A need does step over each lot that it can't use: one that's expired but not yet discarded, too small for `single_lot`, or used up by an earlier need in the same call. So call `discard_expired` now and then. A return looks at each line of its receipt.
+
+The bag lives in memory, and never forgets a lot or a receipt. Half a million of each took about 300 MB at the peak.
+
+## What's proved
+- For every lot, the units held, withdrawn and discarded add up to the units received. Its withdrawn units are exactly those still out on receipts, and a key's counts are the sums of its lots'.
+- No receipt has units of a lot that was expired at the time given for the withdrawal.
+- A withdrawal that's refused changes nothing. One that succeeds gives each need exactly its quantity, from lots of its key, keeping to `single_lot` and `:only`, and each lot gives up just what the receipt shows.
+- A need without `single_lot` or a `choice` uses a lot only when the unexpired lots that go before it are used up. A withdrawal of such needs isn't refused while the unexpired lots hold enough.
+- A return of a quantity is refused exactly when that's negative or more than its receipt has out, or there's no such receipt, and it then changes nothing. Otherwise each unit goes back to the lot that it came from. After `give_back_all`, nothing is out on the receipt.
+- `discard` writes off just what it's told to, and only units that the lot holds. `discard_expired` leaves unexpired lots alone.
+
+The proofs are checked for Int keys with Int times, and for Text keys with Moments (proved.stet). They cover calls that return. Some indexes and sums are checked at run time instead, and would panic if the package had a bug there.
+
+The rest is only tested, mostly against a model that moves one unit at a time: which lots a need with `single_lot` or a `choice` gets, and when it's refused; which lines a partial return comes off; that `discard_expired` misses nothing; what refusals, returns and discards report; and `destinations`, `available` and `lots`.
