@@ -38,6 +38,25 @@ test "a quantity that's negative, or too large to count, adds nothing" {
   expect pantry.all_lots().size == 3
 }
 
+test "the limit counts units that have left, too" {
+  var pantry = Pantry.new()
+  salt = pantry.add("salt", Int.max_value(), "", arrived: 1)
+  if each(true, false) { pantry.withdraw("salt", 1, now: 1) } else { pantry.discard(salt, 1) }
+  expect pantry.add("salt", 1, "", arrived: 1) fails :too_many_units("salt")
+  expect pantry.all_lots().size == 1
+}
+
+test "a key is listed from its first lot on, even while it holds nothing" {
+  var pantry = Pantry.new()
+  pantry.add("salt", 2, "", arrived: 1)
+  pantry.add("air", 0, "", arrived: 1)
+  pantry.add("milk", 2, "", arrived: 1, expires: 2)
+  pantry.withdraw("salt", 2, now: 1)
+  pantry.withdraw("gold", 0, now: 1)
+  pantry.discard_expired(2)
+  expect pantry.keys() == ["salt", "air", "milk"]
+}
+
 // Four lots of milk, which were added in neither the order of their arrival nor of their expiry.
 fn dairy() -> Pantry {
   var pantry = Pantry.new()
@@ -188,6 +207,13 @@ test "preferred lots go first, once each, and then the others in order" {
   var pantry = dairy()
   receipt = pantry.withdraw("milk", 13, now: 5, choice: :preferring([lot_c, lot_a, lot_c]))
   expect items(pantry, receipt.lines) == "c:5 a:3 dried:2 b:3"
+}
+
+test "after the preferred lots, the others go in the order that was asked for" {
+  var pantry = dairy()
+  receipt =
+    pantry.withdraw("milk", 13, now: 5, order: :earliest_expiry, choice: :preferring([lot_c]))
+  expect items(pantry, receipt.lines) == "c:5 b:4 a:3 dried:1"
 }
 
 test "a preference can be worked out from the lots' data" {

@@ -1,6 +1,6 @@
 // Compares the bag, as its users see it, with a slow model that moves one unit at a time.
 
-import lotbag { Bag, Choice, Excess, LotId, Need, Order, ReceiptId, Refusal, Shortage }
+import lotbag { Bag, Choice, Excess, LotId, Need, Order, Portion, ReceiptId, Refusal, Shortage }
 import random
 
 // With so few values, steps often meet the same key and lot, and times often tie.
@@ -14,7 +14,8 @@ data Ask { item: Item, amount: Amount, order: Order, single_lot: Bool, listing: 
 
 type Step =
   | add(Item, Amount, Day, Day?)
-  | withdraw(List<Ask>, Day)
+  | withdraw(Ask, Day)
+  | withdraw_all(List<Ask>, Day)
   | give_back(Pick, Item, Amount)
   | give_back_to_lot(Pick, Pick, Amount)
   | give_back_all(Pick)
@@ -23,9 +24,18 @@ type Step =
 
 data Delivery { item: Item, arrived: Int, expires: Int?, held: Int, discarded: Int = 0 }
 data Issued { receipt: Int, need: Int, lot: Int, is_back: Bool = false }  // One unit.
-data Model { lots: List<Delivery> = [], issued: List<Issued> = [], receipt_count: Int = 0 }
 
-type Parts = Bag<Item, (), Int>
+data Model {
+  lots: List<Delivery> = [],
+  issued: List<Issued> = [],
+  receipt_days: List<Int> = [],
+  reported: List<Int> = [],  // The lot of each unit that the last step should say that it moved.
+}
+
+// Each lot's data is its own number, and each receipt's note has the receipt's.
+type Parts = Bag<Item, Int, Int>
+
+fn note_of(receipt: Int) -> Text { "job {receipt}" }
 
 fn is_fresh(lot: Delivery, day: Int) -> Bool { day < (lot.expires else Int.max_value()) }
 
@@ -60,18 +70,18 @@ fn Model.withdraw(edit self, needs: [Need<Item>], day: Int) fails Refusal<Item> 
     for _ in 0..need.quantity {
       lot = usable.first_where(lot => @lots[lot].held > 0) else fail :not_enough(shortage)
       @lots[lot].held -= 1
-      @issued.push(Issued { receipt: @receipt_count, need: position, lot })
+      @issued.push(Issued { receipt: @receipt_days.size, need: position, lot })
       shortage.available += 1
     }
   }
 
-  @receipt_count += 1
+  @receipt_days.push(day)
 }
 
 // With no amount, this returns every unit that matches.
 fn Model.give_back(edit self, receipt: Int, lots: [Int], amount: Int?) fails Refusal<Item> {
   if amount is some(quantity) and quantity < 0 { fail :negative_quantity(quantity) }
-  if not 0 <= receipt < @receipt_count { fail :unknown_receipt(ReceiptId(receipt)) }
+  if not 0 <= receipt < @receipt_days.size { fail :unknown_receipt(ReceiptId(receipt)) }
 
   var count = 0
   for at in reverse 0..@issued.size {
@@ -79,6 +89,7 @@ fn Model.give_back(edit self, receipt: Int, lots: [Int], amount: Int?) fails Ref
     if unit.receipt == receipt and lots.has(unit.lot) and not unit.is_back and amount != count {
       unit.is_back = true
       @lots[unit.lot].held += 1
+      @reported.push(unit.lot)
       count += 1
     }
   }
@@ -98,7 +109,7 @@ fn Model.discard(edit self, id: Int, quantity: Int) fails Refusal<Item> {
 
 fn Model.lot_id(self, pick: Pick) -> LotId { LotId(@lots.size - 1 - pick) }
 
-fn Model.receipt_id(self, pick: Pick) -> ReceiptId { ReceiptId(@receipt_count - 1 - pick) }
+fn Model.receipt_id(self, pick: Pick) -> ReceiptId { ReceiptId(@receipt_days.size - 1 - pick) }
 
 fn Model.need(self, ask: Ask) -> Need<Item> {
   choice: Choice = match ask.listing {
@@ -113,42 +124,71 @@ fn Model.need(self, ask: Ask) -> Need<Item> {
 // A refused step may leave the model half changed, so the caller tries it on a copy.
 fn Model.apply(edit self, step: Step) fails Refusal<Item> {
   all = List.filled_by(@lots.size, lot => lot)
+  @reported.clear()
   match step {
     :add(item, amount, arrived, expires) => {
       if amount < 0 { fail :negative_quantity(amount) }
       @lots.push(Delivery { item, arrived, expires, held: amount })
     }
-    :withdraw(asks, day) => @withdraw(asks.map(ask => @need(ask)), day)
+    :withdraw(ask, day) => @withdraw([@need(ask)], day)
+    :withdraw_all(asks, day) => @withdraw(asks.map(ask => @need(ask)), day)
     :give_back(receipt, item, amount) =>
       @give_back(Int(@receipt_id(receipt)), all.filter(lot => @lots[lot].item == item), amount)
-    :give_back_to_lot(receipt, lot, amount) =>
+    :give_back_to_lot(receipt, lot, amount) => {
       @give_back(Int(@receipt_id(receipt)), [Int(@lot_id(lot))], amount)
+      @reported.clear()
+    }
     :give_back_all(receipt) => @give_back(Int(@receipt_id(receipt)), all, none)
     :discard(lot, amount) => @discard(Int(@lot_id(lot)), amount)
     :discard_expired(day) => for lot in all {
-      if not is_fresh(@lots[lot], day) { @discard(lot, @lots[lot].held) }
+      if is_fresh(@lots[lot], day) { continue }
+      @reported.grow_by(@lots[lot].held, lot)
+      @discard(lot, @lots[lot].held)
     }
   }
 }
 
-// The model is only used to turn picks into ids.
-fn apply(edit bag: Parts, step: Step, model: Model) fails Refusal<Item> {
+// Returns the portions that the bag reported. The model is only used to work out ids.
+fn apply(edit bag: Parts, step: Step, model: Model) -> List<Portion> fails Refusal<Item> {
+  note = note_of(model.receipt_days.size)
   match step {
-    :add(item, amount, arrived, expires) => bag.add(item, amount, (), arrived, expires)
-    :withdraw(asks, day) => bag.withdraw_all(asks.map(ask => model.need(ask)), day)
-    :give_back(receipt, item, amount) => bag.give_back(model.receipt_id(receipt), item, amount)
+    :add(item, amount, arrived, expires) => {
+      id = bag.add(item, amount, model.lots.size, arrived, expires)
+      expect Int(id) == model.lots.size
+    }
+    :withdraw(ask, day) => {
+      choice = model.need(ask).choice
+      receipt = bag.withdraw(ask.item, ask.amount, day, note, ask.order, ask.single_lot, choice)
+      expect bag.all_receipts().last() == receipt
+    }
+    :withdraw_all(asks, day) => {
+      needs = asks.map(ask => model.need(ask))
+      before = copy bag
+      receipt = bag.withdraw_all(needs, day, note) catch refusal {
+        expect refusal_of(() => _ = before.preview(needs, day)) == refusal
+        fail refusal
+      }
+
+      expect bag.all_receipts().last() == receipt and before.preview(needs, day) == receipt.lines
+    }
+    :give_back(receipt, item, amount) =>
+      return bag.give_back(model.receipt_id(receipt), item, amount)
     :give_back_to_lot(receipt, lot, amount) =>
       bag.give_back_to_lot(model.receipt_id(receipt), model.lot_id(lot), amount)
-    :give_back_all(receipt) => bag.give_back_all(model.receipt_id(receipt))
+    :give_back_all(receipt) => return bag.give_back_all(model.receipt_id(receipt))
     :discard(lot, amount) => bag.discard(model.lot_id(lot), amount)
-    :discard_expired(day) => bag.discard_expired(day)
+    :discard_expired(day) => return bag.discard_expired(day).sorted_by(portion => portion.lot)
   }
+
+  []
 }
 
 fn expect_same_lots(bag: Parts, model: Model) {
   expect bag.all_lots().size == model.lots.size
   for id, lot in bag.all_lots() {
     issued = model.issued.filter(unit => unit.lot == id)
+    expect lot.key == model.lots[id].item and lot.data == id
+    expect lot.arrived == model.lots[id].arrived and lot.expires == model.lots[id].expires
     expect lot.counts.held == model.lots[id].held
     expect lot.counts.discarded == model.lots[id].discarded
     expect lot.counts.withdrawn == issued.count(unit => not unit.is_back)
@@ -156,13 +196,23 @@ fn expect_same_lots(bag: Parts, model: Model) {
     destinations = bag.destinations(lot.id) else panic("the lot exists")
     expect destinations.flat_map(to => List.filled(to.taken, Int(to.receipt)))
       == issued.map(unit => unit.receipt)
-    expect destinations.sum(to => to.returned) == issued.count(unit => unit.is_back)
+    expect destinations.flat_map(to => List.filled_by(to.taken, n => n >= to.taken - to.returned))
+      == issued.map(unit => unit.is_back)
+    for to in destinations {
+      expect to.at == model.receipt_days[Int(to.receipt)] and to.note == note_of(Int(to.receipt))
+      expect 0 < to.taken and to.returned <= to.taken
+    }
   }
+
+  var keys = List<Item>()
+  for lot in model.lots { keys.push_unique(lot.item) }
+  expect bag.keys() == keys
 }
 
 fn expect_same_receipts(bag: Parts, model: Model) {
   var issued = List<Issued>()
   for receipt in bag.all_receipts() {
+    expect receipt.note == note_of(Int(receipt.id))
     for line in receipt.lines {
       expect line.taken > 0 and line.key == model.lots[Int(line.lot)].item
       for n in 0..line.taken {
@@ -177,7 +227,8 @@ fn expect_same_receipts(bag: Parts, model: Model) {
     }
   }
 
-  expect issued == model.issued and bag.all_receipts().size == model.receipt_count
+  expect issued == model.issued
+  expect bag.all_receipts().map(receipt => receipt.at) == model.receipt_days
 }
 
 fn expect_same_stock(bag: Parts, model: Model, item: Item) {
@@ -211,8 +262,14 @@ fn compare(steps: [Step]) -> Model {
   for step in steps {
     var next = copy model
     expected = refusal_of(() => next.apply(step))
-    expect refusal_of(() => apply(edit bag, step, model)) == expected
-    if expected is none { model = next }
+    var portions = List<Portion>()
+    expect refusal_of(() => portions = apply(edit bag, step, model)) == expected
+    if expected is none {
+      model = next
+      expect portions.all(portion => portion.units > 0)
+      expect portions.flat_map(portion => List.filled(portion.units, Int(portion.lot)))
+        == model.reported
+    }
 
     expect_same_lots(bag, model)
     expect_same_receipts(bag, model)
@@ -223,6 +280,28 @@ fn compare(steps: [Step]) -> Model {
 }
 
 test "the bag agrees with the model" (steps: List<Step>) { _ = compare(steps) }
+
+// A random list often names another key's lot, and so is refused before it can show an order.
+test "every kind of need gets the model's lots, alone or after another need" {
+  picks: List<Pick> = each([], [0], [1], [3], [0, 2], [2, 0], [1, 3], [3, 0, 3], [0, 1, 2, 3])
+  ask = Ask {
+    item: :nut,
+    amount: each(0..7),
+    order: each(Order.all),
+    single_lot: each(false, true),
+    listing: each(Listing.unlisted, :preferring(picks), :only(picks)),
+  }
+
+  day: Day = each(0, 3)
+  other = Ask { item: :nut, amount: 2, order: :oldest, single_lot: false, listing: :unlisted }
+  _ = compare([
+    :add(:nut, 3, 2, 3),
+    :add(:nut, 3, 1, 5),
+    :add(:nut, 1, 0, none),
+    :add(:nut, 4, 3, 4),
+    each(Step.withdraw(ask, day), :withdraw_all([other, ask], day)),
+  ])
+}
 
 fn random_ask(edit rng: random.Rng) -> Ask {
   picks = List<Pick>.filled_by(rng.below(3), _ => rng.below(8))
@@ -244,7 +323,8 @@ fn random_step(edit rng: random.Rng) -> Step {
   day: Day = rng.below(6)
   match rng.below(20) {
     0..=4 => :add(item, rng.below(7), rng.below(6), if day == 0 { none } else { day })
-    5..=11 => :withdraw(List.filled_by(1 + rng.below(3), _ => random_ask(edit rng)), day)
+    5 | 6 => :withdraw(random_ask(edit rng), day)
+    7..=11 => :withdraw_all(List.filled_by(1 + rng.below(3), _ => random_ask(edit rng)), day)
     12..=14 => :give_back(rng.below(3), item, rng.below(5))
     15 | 16 => :give_back_to_lot(rng.below(2), rng.below(5), 1)
     17 => :give_back_all(rng.below(8))
@@ -257,5 +337,5 @@ fn random_step(edit rng: random.Rng) -> Step {
 test "the bag agrees with the model over long runs" {
   var rng = random.new(each(0..40))
   model = compare(List.filled_by(150, _ => random_step(edit rng)))
-  expect model.issued.count(unit => unit.is_back) > 0 and model.receipt_count > 5
+  expect model.issued.count(unit => unit.is_back) > 0 and model.receipt_days.size > 5
 }
