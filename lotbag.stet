@@ -86,6 +86,7 @@ pub fn Bag.withdraw(
       and result.lines.all(line => is_from_usable_lot(line, @all_lots(), now))
       and are_in_order(result.lines, needs, (old self).all_lots(), now)
       and are_withdrawn(result.lines, (old self).all_lots(), @all_lots())
+      and @has_filed(old self, result, now, note)
   }
 
   @withdraw_all([Need { key, quantity, order, single_lot, choice }], now, note)
@@ -114,13 +115,14 @@ pub fn Bag.withdraw_all(
   }
 
   // The receipt is filed, and each lot gives up just what it shows.
-  claim if succeeds {
-    @all_receipts() == (old self).all_receipts() + [result] and result.at == now
-  }
-
+  claim if succeeds { @has_filed(old self, result, now, note) }
   claim if succeeds {
     are_withdrawn(result.lines, (old self).all_lots(), @all_lots())
   }
+
+  // It does what its preview said.
+  claim if succeeds { (old self).preview(needs, now) == result.lines }
+  claim if fails refusal { (old self).preview(needs, now) fails refusal }
 
   id = @ledger.withdraw(@preview(needs, now), now, note)
   receipt = @ledger.receipts[Int(id)]
@@ -312,6 +314,19 @@ pub fn Bag.all_receipts(self) -> [Receipt<K, Time>] { @ledger.receipts }
 // Says where a lot's units went, with an entry for each receipt's line that took some, in the order
 // that they were issued. Returns none if there's no such lot.
 pub fn Bag.destinations(self, id: LotId) -> List<Destination<Time>>? { @ledger.destinations(id) }
+
+// There's one more receipt, with this time and note, and the others are as they were.
+spec fn Bag.has_filed(
+  self,
+  before: Bag<K, Data, Time>,
+  receipt: Receipt<K, Time>,
+  now: Time,
+  note: Str,
+) -> Bool {
+  @all_receipts() == before.all_receipts() + [receipt]
+    and receipt.at == now
+    and receipt.note == note
+}
 
 spec fn Bag.has_expired(self, id: LotId, now: Time) -> Bool {
   @lot(id) is some(lot) and lot.is_expired(now)

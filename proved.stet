@@ -1,12 +1,12 @@
 // Generic code is proved for the types that it's used with, so this file uses every call that has
 // a claim. It has no "pub module" line, so the package's users can't import it.
 
-import ./lotbag { Bag, LotId, Need, ReceiptId }
+import ./lotbag { Bag, Choice, LotId, Need, Order, Receipt, ReceiptId, Refusal }
 
 pub type Call<K: Owned, Time: Plain> =
-  | add(K, Int, Time, Time?)
-  | withdraw(Need<K>, Time)
-  | withdraw_all(List<Need<K>>, Time)
+  | add(K, Int, Text, Time, Time?)
+  | withdraw(Need<K>, Time, Text)
+  | withdraw_all(List<Need<K>>, Time, Text)
   | give_back(ReceiptId, K, Int)
   | give_back_to_lot(ReceiptId, LotId, Int)
   | give_back_all(ReceiptId)
@@ -18,16 +18,37 @@ fn make<K: Key + Copy + Owned, Time: Plain + Key + Ordered>(
   call: Call<K, Time>,
 ) {
   match call {
-    :add(key, quantity, arrived, expires) => bag.add(key, quantity, "", arrived, expires)
-    :withdraw(need, now) =>
-      bag.withdraw(need.key, need.quantity, now, "", need.order, need.single_lot, need.choice)
-    :withdraw_all(needs, now) => bag.withdraw_all(needs, now)
+    :add(key, quantity, data, arrived, expires) => bag.add(key, quantity, data, arrived, expires)
+    :withdraw(need, now, note) => _ = withdraw_one(edit bag, need, now, note)
+    :withdraw_all(needs, now, note) => bag.withdraw_all(needs, now, note)
     :give_back(receipt, key, quantity) => bag.give_back(receipt, key, quantity)
     :give_back_to_lot(receipt, lot, quantity) => bag.give_back_to_lot(receipt, lot, quantity)
     :give_back_all(receipt) => bag.give_back_all(receipt)
     :discard(lot, quantity) => bag.discard(lot, quantity)
     :discard_expired(now) => bag.discard_expired(now)
   }
+}
+
+// `withdraw` is `withdraw_all` of one need: it has the same receipt or refusal, and leaves the same
+// bag.
+fn withdraw_one<K: Key + Copy + Owned, Time: Plain + Key + Ordered>(
+  edit bag: Bag<K, Text, Time>,
+  need: Need<K>,
+  now: Time,
+  note: Str,
+) -> Receipt<K, Time> fails Refusal<K> {
+  claim same as withdraw_list_of_one
+
+  bag.withdraw(need.key, need.quantity, now, note, need.order, need.single_lot, need.choice)
+}
+
+fn withdraw_list_of_one<K: Key + Copy + Owned, Time: Plain + Key + Ordered>(
+  edit bag: Bag<K, Text, Time>,
+  need: Need<K>,
+  now: Time,
+  note: Str,
+) -> Receipt<K, Time> fails Refusal<K> {
+  bag.withdraw_all([need], now, note)
 }
 
 pub fn call_by_turns(edit bag: Bag<Int, Text, Int>, call: Call<Int, Int>) { make(edit bag, call) }
