@@ -26,6 +26,9 @@ internal type Ledger<K: Key + Copy + Owned, Data: Owned, Time: Plain + Ordered> 
   // Each key's totals are those of its lots.
   claim every key: K { are_totals(@totals.get(key) else Counts.empty(), key, @lots) }
 
+  // A key has totals just when it has a lot.
+  claim every key: K { @totals.has(key) == @lots.any(lot => lot.key == key) }
+
 // This spells out expiry for itself, so that a slip in `Lot.is_expired` would break a proof.
 internal spec fn is_from_usable_lot<K: Owned + Equal, Data: Owned, Time: Plain + Ordered>(
   line: Line<K>,
@@ -75,6 +78,7 @@ internal fn Ledger.withdraw(
   for position, line in lines {
     invariant are_withdrawn(lines[..position], old @lots, @lots)
     invariant every key: K { are_totals(@totals.get(key) else Counts.empty(), key, @lots) }
+    invariant every key: K { @totals.has(key) == (old @totals).has(key) }
 
     @lots[Int(line.lot)].withdraw(line.taken)
     @totals[line.key].withdraw(line.taken)
@@ -167,7 +171,7 @@ internal spec fn Ledger.is_after_discard(
 }
 
 // The discarded units follow from the other three.
-spec fn are_totals<K: Owned + Equal, Data: Owned, Time: Plain + Ordered>(
+internal spec fn are_totals<K: Owned + Equal, Data: Owned, Time: Plain + Ordered>(
   counts: Counts,
   key: K,
   lots: [Lot<K, Data, Time>],

@@ -80,6 +80,7 @@ internal spec fn Lot.is_same_delivery<K: Owned + Equal, Data: Owned, Time: Plain
 ) -> Bool {
   @id == before.id
     and @key == before.key
+    and identical(@data, before.data)
     and @arrived == before.arrived
     and @expires == before.expires
     and @counts.received == before.counts.received

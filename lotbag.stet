@@ -2,7 +2,7 @@
 
 pub module
 
-import ./ledger { Ledger, are_withdrawn, is_from_usable_lot }
+import ./ledger { Ledger, are_totals, are_withdrawn, is_from_usable_lot }
 import ./lot as lot_types
 import ./plan as plan_types { are_in_order, are_in_stock, meets, plan }
 import ./receipt as receipt_types { Scope, is_in, outstanding_in }
@@ -48,9 +48,11 @@ pub fn Bag.add(
   claim if fails { identical(self, old self) }
   claim @all_receipts() == (old self).all_receipts()
   claim if succeeds { identical(@all_lots()[..Int(result)], (old self).all_lots()) }
+  claim if succeeds { @all_lots().size == (old self).all_lots().size + 1 }
   claim if succeeds {
     @lot(result) is some(lot)
       and lot.key == key
+      and identical(lot.data, old data)
       and lot.arrived == arrived
       and lot.expires == expires
       and lot.counts.received == quantity
@@ -296,10 +298,19 @@ pub fn Bag.lots(self, key: K, order: Order = :oldest) -> List<read Lot<K, Data, 
 pub fn Bag.all_lots(self) -> [Lot<K, Data, Time>] { @ledger.lots }
 
 // Every key that has ever had a lot, in the order that they first did.
-pub fn Bag.keys(self) -> List<K> { @ledger.totals.keys() }
+pub fn Bag.keys(self) -> List<K> {
+  claim every key: K { result.has(key) == @all_lots().any(lot => lot.key == key) }
+  claim every at, key in result { not result[..at].has(key) }
+
+  @ledger.totals.keys()
+}
 
 // The counts of all the lots under a key, added up. Expired units are among those held.
-pub fn Bag.counts(self, key: K) -> Counts { @ledger.totals.get(key) else Counts.empty() }
+pub fn Bag.counts(self, key: K) -> Counts {
+  claim are_totals(result, key, @all_lots())
+
+  @ledger.totals.get(key) else Counts.empty()
+}
 
 // The most that could be withdrawn under a key at `now`.
 pub fn Bag.available(self, key: K, now: Time) -> Int {

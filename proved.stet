@@ -12,6 +12,8 @@ pub type Call<K: Owned, Time: Plain> =
   | give_back_all(ReceiptId)
   | discard(LotId, Int)
   | discard_expired(Time)
+  | keys
+  | counts(K)
 
 fn make<K: Key + Copy + Owned, Time: Plain + Key + Ordered>(
   edit bag: Bag<K, Text, Time>,
@@ -26,6 +28,8 @@ fn make<K: Key + Copy + Owned, Time: Plain + Key + Ordered>(
     :give_back_all(receipt) => bag.give_back_all(receipt)
     :discard(lot, quantity) => bag.discard(lot, quantity)
     :discard_expired(now) => bag.discard_expired(now)
+    :keys => _ = bag.keys()
+    :counts(key) => _ = bag.counts(key)
   }
 }
 
