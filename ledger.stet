@@ -1,8 +1,13 @@
 // The lots and the receipts, which together are all that a bag knows. Everything else in a bag is
 // an index of these.
 
+part proofs/ledger
+
 import ./lot { Counts, Lot, LotId, Units }
-import ./receipt { Destination, Line, Receipt, ReceiptId, outstanding_from }
+import ./receipt {
+  Destination, Line, Receipt, ReceiptId, destination_of, outstanding_from, destinations_in,
+  destinations_on,
+}
 
 internal type Ledger<K: Key + Copy + Owned, Data: Owned, Time: Plain + Ordered> {
   pub readonly lots: List<Lot<K, Data, Time>>,
@@ -28,6 +33,12 @@ internal type Ledger<K: Key + Copy + Owned, Data: Owned, Time: Plain + Ordered> 
 
   // A key has totals just when it has a lot.
   claim every key: K { @totals.has(key) == @lots.any(lot => lot.key == key) }
+
+  // The index has every line that took from a lot, and no other.
+  claim @lines_by_lot.size == @lots.size
+  claim every at, lot in @lots {
+    is_trail(@lines_by_lot[at], lot.id, @receipts, @receipts.size, 0)
+  }
 
 // This spells out expiry for itself, so that a slip in `Lot.is_expired` would break a proof.
 internal spec fn is_from_usable_lot<K: Owned + Equal, Data: Owned, Time: Plain + Ordered>(
@@ -82,11 +93,35 @@ internal fn Ledger.withdraw(
 
     @lots[Int(line.lot)].withdraw(line.taken)
     @totals[line.key].withdraw(line.taken)
-    @lines_by_lot[Int(line.lot)].push(LineAddress { receipt: id, position })
   }
 
   @receipts.push(Receipt { id, at: now, note, lines })
+  index_last_receipt(edit @lines_by_lot, @receipts, id)
   id
+}
+
+fn index_last_receipt<K: Owned, Time: Plain>(
+  edit lines_by_lot: List<List<LineAddress>>,
+  receipts: [Receipt<K, Time>],
+  id: ReceiptId,
+) {
+  proved require 0 <= Int(id) == receipts.size - 1
+  proved require receipts[Int(id)].lines.all(line => 0 <= Int(line.lot) < lines_by_lot.size)
+  proved require every at, trail in lines_by_lot {
+    is_trail(trail, LotId(at), receipts, Int(id), 0)
+  }
+
+  claim lines_by_lot.size == old lines_by_lot.size
+  claim every at, trail in lines_by_lot { is_trail(trail, LotId(at), receipts, receipts.size, 0) }
+
+  for position, line in receipts[Int(id)].lines {
+    invariant lines_by_lot.size == old lines_by_lot.size
+    invariant every at, trail in lines_by_lot {
+      is_trail(trail, LotId(at), receipts, Int(id), position)
+    }
+
+    lines_by_lot[Int(line.lot)].push(LineAddress { receipt: id, position })
+  }
 }
 
 // Puts some of the units on one line of a receipt back in their lot.
@@ -104,8 +139,11 @@ internal fn Ledger.discard(edit self, id: LotId, units: Units) {
 }
 
 internal fn Ledger.destinations(self, id: LotId) -> List<Destination<Time>>? {
+  claim (result is none) == (@lots.get(Int(id)) is none)
+  claim if result is some(destinations) { destinations == destinations_in(@receipts, id) }
+
   addresses = try @lines_by_lot.get(Int(id))
-  addresses.map(address => {
+  destinations = addresses.map(address => {
     receipt = @receipts[Int(address.receipt)]
     line = receipt.lines[address.position]
     Destination {
@@ -116,6 +154,9 @@ internal fn Ledger.destinations(self, id: LotId) -> List<Destination<Time>>? {
       returned: line.returned,
     }
   })
+
+  proof trail_matches_search(destinations, addresses, id, @receipts, @receipts.size, 0)
+  destinations
 }
 
 // Each lot has given up just the units that these lines show.

@@ -5,7 +5,7 @@ pub module
 import ./ledger { Ledger, are_totals, are_withdrawn, is_from_usable_lot }
 import ./lot as lot_types
 import ./plan as plan_types { are_in_order, are_in_stock, meets, plan }
-import ./receipt as receipt_types { Scope, is_in, outstanding_in }
+import ./receipt as receipt_types { Scope, is_in, outstanding_in, destinations_in }
 import ./refusal as refusal_types
 import ./shelf as shelf_types { Shelves }
 
@@ -324,7 +324,14 @@ pub fn Bag.all_receipts(self) -> [Receipt<K, Time>] { @ledger.receipts }
 
 // Says where a lot's units went, with an entry for each receipt's line that took some, in the order
 // that they were issued. Returns none if there's no such lot.
-pub fn Bag.destinations(self, id: LotId) -> List<Destination<Time>>? { @ledger.destinations(id) }
+pub fn Bag.destinations(self, id: LotId) -> List<Destination<Time>>? {
+  claim (result is none) == (@lot(id) is none)
+
+  // It finds just what reading every receipt would, so a recall leaves nothing out.
+  claim if result is some(destinations) { destinations == destinations_in(@all_receipts(), id) }
+
+  @ledger.destinations(id)
+}
 
 // There's one more receipt, with this time and note, and the others are as they were.
 spec fn Bag.has_filed(

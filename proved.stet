@@ -14,6 +14,7 @@ pub type Call<K: Owned, Time: Plain> =
   | discard_expired(Time)
   | keys
   | counts(K)
+  | destinations(LotId)
 
 fn make<K: Key + Copy + Owned, Time: Plain + Key + Ordered>(
   edit bag: Bag<K, Text, Time>,
@@ -30,6 +31,7 @@ fn make<K: Key + Copy + Owned, Time: Plain + Key + Ordered>(
     :discard_expired(now) => bag.discard_expired(now)
     :keys => _ = bag.keys()
     :counts(key) => _ = bag.counts(key)
+    :destinations(lot) => _ = bag.destinations(lot)
   }
 }
 

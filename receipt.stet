@@ -94,3 +94,32 @@ pub data Destination<Time: Plain> {
   taken: Units,
   returned: Units,
 }
+
+// Where a lot's units went, found by reading every line of every receipt.
+internal spec fn destinations_in<K: Owned, Time: Plain>(
+  receipts: [Receipt<K, Time>],
+  lot: LotId,
+) -> [Destination<Time>] {
+  receipts.flat_map(receipt => destinations_on(receipt, receipt.lines, lot))
+}
+
+internal spec fn destinations_on<K: Owned, Time: Plain>(
+  receipt: Receipt<K, Time>,
+  lines: [Line<K>],
+  lot: LotId,
+) -> List<Destination<Time>> {
+  lines.filter(line => line.lot == lot).map(line => destination_of(receipt, line))
+}
+
+internal spec fn destination_of<K: Owned, Time: Plain>(
+  receipt: Receipt<K, Time>,
+  line: Line<K>,
+) -> Destination<Time> {
+  Destination {
+    receipt: receipt.id,
+    at: receipt.at,
+    note: receipt.note,
+    taken: line.taken,
+    returned: line.returned,
+  }
+}

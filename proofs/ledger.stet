@@ -1,0 +1,93 @@
+// What the ledger's index of each lot's lines has to hold, and why that makes a trace complete.
+
+part of ledger
+
+// The addresses are those of the lot's lines, each once and in order, up to a receipt's position.
+spec fn is_trail<K: Owned, Time: Plain>(
+  addresses: [LineAddress],
+  lot: LotId,
+  receipts: [Receipt<K, Time>],
+  end: Int,
+  end_position: Int,
+) -> Bool {
+  (every at, address in addresses {
+    0 <= Int(address.receipt) < receipts.size
+      and 0 <= address.position < receipts[Int(address.receipt)].lines.size
+      and receipts[Int(address.receipt)].lines[address.position].lot == lot
+      and is_before(address, end, end_position)
+      and every earlier in 0..at {
+        is_before(addresses[earlier], Int(address.receipt), address.position)
+      }
+  })
+    and every at, receipt in receipts {
+      every position, line in receipt.lines {
+        if line.lot == lot and (at < end or (at == end and position < end_position)) {
+          addresses.any(address => Int(address.receipt) == at and address.position == position)
+        }
+      }
+    }
+}
+
+spec fn is_before(address: LineAddress, receipt: Int, position: Int) -> Bool {
+  Int(address.receipt) < receipt
+    or (Int(address.receipt) == receipt and address.position < position)
+}
+
+// Each destination shows the line at its address.
+spec fn are_shown<K: Owned, Time: Plain + Equal>(
+  destinations: [Destination<Time>],
+  addresses: [LineAddress],
+  receipts: [Receipt<K, Time>],
+) -> Bool {
+  destinations.size == addresses.size and every at, address in addresses {
+    receipts.get(Int(address.receipt)) is some(receipt)
+      and receipt.lines.get(address.position) is some(line)
+      and destinations[at] == destination_of(receipt, line)
+  }
+}
+
+// Following a lot's trail finds what a search of the receipts would.
+proof fn trail_matches_search<K: Owned, Time: Plain + Equal>(
+  destinations: [Destination<Time>],
+  addresses: [LineAddress],
+  lot: LotId,
+  receipts: [Receipt<K, Time>],
+  end: Int,
+  end_position: Int,
+) {
+  require 0 <= end <= receipts.size
+  require end_position == 0
+    or (end < receipts.size and 0 < end_position <= receipts[end].lines.size)
+  require is_trail(addresses, lot, receipts, end, end_position)
+  require are_shown(destinations, addresses, receipts)
+  claim if end_position == 0 { destinations == destinations_in(receipts[..end], lot) }
+  claim if end < receipts.size {
+    destinations
+      == destinations_in(receipts[..end], lot)
+        + destinations_on(receipts[end], receipts[end].lines[..end_position], lot)
+  }
+
+  decreases (end, end_position)
+
+  if end_position > 0 {
+    last = end_position - 1
+    if receipts[end].lines[last].lot == lot {
+      count = addresses.size - 1
+      prove count >= 0
+        and Int(addresses[count].receipt) == end
+        and addresses[count].position == last
+      trail_matches_search(destinations[..count], addresses[..count], lot, receipts, end, last)
+    } else {
+      trail_matches_search(destinations, addresses, lot, receipts, end, last)
+    }
+  } else if end > 0 {
+    trail_matches_search(
+      destinations,
+      addresses,
+      lot,
+      receipts,
+      end - 1,
+      receipts[end - 1].lines.size,
+    )
+  }
+}
