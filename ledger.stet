@@ -183,6 +183,8 @@ internal spec fn Ledger.is_after_return(
   old_lines = before.receipts[Int(id)].lines
 
   (every at, receipt in @receipts { at == Int(id) or receipt == before.receipts[at] })
+    and @receipts[Int(id)].at == before.receipts[Int(id)].at
+    and @receipts[Int(id)].note == before.receipts[Int(id)].note
     and lines.size == old_lines.size
     and (every at, line in lines {
       line.is_after_return(old_lines[at], line.returned - old_lines[at].returned)

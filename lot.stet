@@ -44,6 +44,12 @@ internal fn Counts.discard(edit self, units: Units) {
 // Some of one lot's units.
 pub data Portion { lot: LotId, units: Units }
 
+internal spec fn units_of(portions: [Portion], lot: LotId) -> Int {
+  claim result >= 0
+
+  portions.sum(portion => if portion.lot == lot { portion.units } else { 0 })
+}
+
 pub type Lot<K: Owned, Data: Owned, Time: Plain + Ordered> {
   pub readonly id: LotId,
   pub readonly key: K,

@@ -3,9 +3,11 @@
 pub module
 
 import ./ledger { Ledger, are_totals, are_withdrawn, is_from_usable_lot }
-import ./lot as lot_types
+import ./lot as lot_types { units_of }
 import ./plan as plan_types { are_in_order, are_in_stock, meets, plan }
-import ./receipt as receipt_types { Scope, is_in, outstanding_in, destinations_in }
+import ./receipt as receipt_types {
+  Scope, are_returned_last_first, is_in, outstanding_in, destinations_in,
+}
 import ./refusal as refusal_types
 import ./shelf as shelf_types { Shelves }
 
@@ -154,6 +156,7 @@ pub fn Bag.give_back(edit self, id: ReceiptId, key: K, quantity: Int) -> ignorab
 
   // Otherwise that many units come off the receipt, and each goes back to its own lot.
   claim if succeeds { @has_returned(old self, id, :of_key(key), quantity) }
+  claim if succeeds { @has_gained(old self, result) }
 
   @give_back_within(id, :of_key(key), quantity)
 }
@@ -175,12 +178,14 @@ pub fn Bag.give_back_all(edit self, id: ReceiptId) -> ignorable List<Portion> fa
   claim if fails { identical(self, old self) }
   claim if succeeds { @lines(id).all(line => line.returned == line.taken) }
   claim if succeeds { @ledger.is_after_return(old @ledger, id) }
+  claim if succeeds { @has_gained(old self, result) }
 
   line_count = @receipt(id)?.lines.size else fail :unknown_receipt(id)
   var portions = List<Portion>()
   for position in reverse 0..line_count {
     invariant @ledger.is_after_return(old @ledger, id)
     invariant @lines(id)[position..].all(line => line.returned == line.taken)
+    invariant @has_gained(old self, portions)
 
     units = @lines(id)[position].outstanding()
     if units > 0 { portions.push(@give_back_line(id, position, units)) }
@@ -195,6 +200,7 @@ fn Bag.give_back_within(edit self, id: ReceiptId, scope: Scope<K>, quantity: Int
     == ((old self).receipt(id) is not none and 0 <= quantity <= (old self).returnable(id, scope))
   claim if fails { identical(self, old self) }
   claim if succeeds { @has_returned(old self, id, scope, quantity) }
+  claim if succeeds { @has_gained(old self, result) }
 
   var left = Units.of(quantity) else fail :negative_quantity(quantity)
   receipt = @receipt(id) else fail :unknown_receipt(id)
@@ -206,6 +212,13 @@ fn Bag.give_back_within(edit self, id: ReceiptId, scope: Scope<K>, quantity: Int
     invariant @lines(id)[..position] == (old self).lines(id)[..position]
     invariant outstanding_in(@lines(id), scope) == limit - quantity + left
     invariant left <= outstanding_in((old self).lines(id)[..position], scope)
+    invariant @has_gained(old self, portions)
+    invariant are_returned_last_first((old self).lines(id), @lines(id), scope)
+    invariant if left > 0 {
+      every at in position..@lines(id).size {
+        if is_in(@lines(id)[at], scope) { @lines(id)[at].returned == @lines(id)[at].taken }
+      }
+    }
 
     line = @lines(id)[position]
     units = if scope.covers(line) { min(left, line.outstanding()) } else { 0 }
@@ -220,6 +233,7 @@ fn Bag.give_back_line(edit self, id: ReceiptId, position: Int, units: Units) -> 
   claim @ledger.is_after_return(old @ledger, id)
   claim @lines(id)[position].is_after_return((old self).lines(id)[position], units)
   claim @lines(id) == (old self).lines(id).with_item_at(position, @lines(id)[position])
+  claim if units > 0 { @has_gained(old self, [result]) }
 
   lot = @lines(id)[position].lot
   @ledger.give_back(id, position, units)
@@ -365,7 +379,17 @@ spec fn Bag.has_returned(
 ) -> Bool {
   @ledger.is_after_return(before.ledger, id)
     and @returnable(id, scope) == before.returnable(id, scope) - quantity
+    and are_returned_last_first(before.lines(id), @lines(id), scope)
     and every position, line in @lines(id) {
       is_in(line, scope) or line == before.lines(id)[position]
+    }
+}
+
+// The portions are the units that the lots have gained, and none of them is empty.
+spec fn Bag.has_gained(self, before: Bag<K, Data, Time>, portions: [Portion]) -> Bool {
+  portions.all(portion => portion.units > 0 and @lot(portion.lot) is not none)
+    and @all_lots().size == before.all_lots().size
+    and every at, lot in @all_lots() {
+      lot.counts.held == before.all_lots()[at].counts.held + units_of(portions, lot.id)
     }
 }

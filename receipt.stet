@@ -79,6 +79,21 @@ internal spec fn is_in<K: Owned + Equal>(line: Line<K>, scope: Scope<K>) -> Bool
   (if scope is :of_key(key) { line.key == key }) and (if scope is :of_lot(lot) { line.lot == lot })
 }
 
+// A return has come off a line only if nothing is left on the later lines that it was for.
+internal spec fn are_returned_last_first<K: Owned + Equal>(
+  before: [Line<K>],
+  after: [Line<K>],
+  scope: Scope<K>,
+) -> Bool {
+  after.size == before.size and every later, line in after {
+    every earlier in 0..later {
+      if is_in(line, scope) and after[earlier].returned != before[earlier].returned {
+        line.returned == line.taken
+      }
+    }
+  }
+}
+
 pub data Receipt<K: Owned, Time: Plain> {
   id: ReceiptId,
   at: Time,
