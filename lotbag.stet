@@ -9,7 +9,7 @@ import ./receipt as receipt_types {
   Scope, are_returned_last_first, is_in, outstanding_in, destinations_in,
 }
 import ./refusal as refusal_types
-import ./shelf as shelf_types { Shelves }
+import ./shelf as shelf_types { Shelves, goes_before, is_among, rank }
 
 pub type LotId = lot_types.LotId
 pub type Units = lot_types.Units
@@ -34,6 +34,7 @@ pub type Bag<K: Key + Copy + Owned, Data: Owned = (), Time: Plain + Key + Ordere
   shelves: Shelves<K, Time>,
 }
   claim @shelves.list_only(@ledger.lots) and @shelves.list_all(@ledger.lots)
+  claim @shelves.list_no_empty(@ledger.lots, unfiled: [])
 
 pub fn Bag.new() -> Bag<K, Data, Time> { Bag { ledger: Ledger.new(), shelves: Shelves.new() } }
 
@@ -130,8 +131,9 @@ pub fn Bag.withdraw_all(
 
   id = @ledger.withdraw(@preview(needs, now), now, note)
   receipt = @ledger.receipts[Int(id)]
-  for line in receipt.lines {
+  for position, line in receipt.lines {
     invariant @shelves.list_only(@ledger.lots) and @shelves.list_all(@ledger.lots)
+    invariant @shelves.list_no_empty(@ledger.lots, receipt.lines[position..])
 
     @shelves.refile(@ledger.lots[Int(line.lot)])
   }
@@ -301,10 +303,35 @@ pub fn Bag.lot(self, id: LotId) -> read Lot<K, Data, Time>? { @ledger.lots.get(I
 // The lots under a key that hold units, even expired ones, in the order that they'd be used.
 pub fn Bag.lots(self, key: K, order: Order = :oldest) -> List<read Lot<K, Data, Time>> {
   from self
+  claim result.all(lot => @lot(lot.id) is some(filed) and identical(lot, filed))
+  claim every lot in @all_lots() {
+    result.any(listed => listed.id == lot.id) == (lot.key == key and lot.counts.held > 0)
+  }
+
+  claim every at, lot in result {
+    every earlier in 0..at { goes_before(result[earlier], lot, order) }
+  }
 
   var lots = List<read Lot<K, Data, Time>>()
   queue = @shelves.queue(key, order) else return lots
-  for entry in queue.iter() { lots.push(@ledger.lots[Int(entry.key.lot)]) }
+  for entry in queue.iter() {
+    invariant @shelves.are_queued(_rest.entries(), key, order)
+    invariant lots.all(lot => @lot(lot.id) is some(filed) and identical(lot, filed))
+    invariant lots.all(lot => lot.key == key and lot.counts.held > 0)
+    invariant lots.all(lot => _rest.entries().all(later => rank(lot, order) < later.key))
+    invariant every at, lot in lots {
+      every earlier in 0..at { goes_before(lots[earlier], lot, order) }
+    }
+
+    invariant every lot in @all_lots() {
+      if lot.key == key and lot.counts.held > 0 {
+        lots.any(listed => listed.id == lot.id) or is_among(lot, _rest.entries(), order)
+      }
+    }
+
+    lots.push(@ledger.lots[Int(entry.key.lot)])
+  }
+
   lots
 }
 

@@ -102,12 +102,11 @@ fn meet<K: Key + Copy + Owned, Data: Owned, Time: Plain + Key + Ordered>(
   }
 
   if need.choice is not :only(_) and shelves.queue(need.key, need.order) is some(queue) {
-    proof queue.is_ascending_when_valid()
     for entry in queue.iter() {
       invariant search.need == need and search.position == position
       invariant are_reserved(search.lines, old reserved, reserved, lots, now)
       invariant search.lines.all(line => is_in_turn(line, need, lots, reserved, now))
-      invariant are_queued(_rest.entries(), need, shelves)
+      invariant shelves.are_queued(_rest.entries(), need.key, need.order)
       invariant if search.missing > 0 { has_all_spare(_rest.entries(), need, lots, reserved, now) }
 
       if search.missing == 0 { break }

@@ -12,6 +12,7 @@ pub type Call<K: Owned, Time: Plain> =
   | give_back_all(ReceiptId)
   | discard(LotId, Int)
   | discard_expired(Time)
+  | lots(K, Order)
   | keys
   | counts(K)
   | destinations(LotId)
@@ -29,6 +30,7 @@ fn make<K: Key + Copy + Owned, Time: Plain + Key + Ordered>(
     :give_back_all(receipt) => bag.give_back_all(receipt)
     :discard(lot, quantity) => bag.discard(lot, quantity)
     :discard_expired(now) => bag.discard_expired(now)
+    :lots(key, order) => _ = bag.lots(key, order)
     :keys => _ = bag.keys()
     :counts(key) => _ = bag.counts(key)
     :destinations(lot) => _ = bag.destinations(lot)

@@ -1,8 +1,9 @@
 // The index of each key's lots. It lists only those that hold units, so that a withdrawal's cost
 // doesn't grow with the bag's history.
 
-import sorted { SortedMap }
+import sorted { Entry, SortedMap }
 import ./lot { Lot, LotId }
+import ./receipt { Line }
 
 // The order in which a key's lots are used. Lots that tie go in the order that they were added.
 pub type Order =
@@ -44,7 +45,7 @@ internal fn Shelves.new() -> Shelves<K, Time> { Shelves { by_key: Map() } }
 internal fn Shelves.queue(self, key: K, order: Order) -> read Queue<Time>? {
   from self
   claim if result is some(queue) {
-    queue.is_valid() and queue.entries().all(entry => @has(key, order, entry.key))
+    queue.is_valid() and @are_queued(queue.entries(), key, order)
   }
 
   claim every at: Rank<Time> {
@@ -54,6 +55,8 @@ internal fn Shelves.queue(self, key: K, order: Order) -> read Queue<Time>? {
   }
 
   shelf = try @by_key.get(key)
+  proof shelf.by_arrival.is_ascending_when_valid()
+  proof shelf.by_expiry.is_ascending_when_valid()
   match order {
     :oldest => shelf.by_arrival
     :earliest_expiry => shelf.by_expiry
@@ -151,4 +154,39 @@ internal spec fn Shelves.list_all<K: Key + Copy + Owned, Time: Plain + Key + Ord
       if lot.counts.held > 0 { @has(lot.key, order, rank(lot, order)) }
     }
   }
+}
+
+// No lot that's empty is listed, unless it's one of those that are still to be refiled.
+internal spec fn Shelves.list_no_empty<K: Key + Copy + Owned, Time: Plain + Key + Ordered, Data: Owned>(
+  self,
+  lots: [Lot<K, Data, Time>],
+  unfiled: [Line<K>],
+) -> Bool {
+  every lot in lots {
+    every order: Order {
+      if lot.counts.held == 0 and @has(lot.key, order, rank(lot, order)) {
+        unfiled.any(line => line.lot == lot.id)
+      }
+    }
+  }
+}
+
+// The entries come from one of a key's queues, in order.
+internal spec fn Shelves.are_queued(
+  self,
+  entries: [Entry<Rank<Time>, ()>],
+  key: K,
+  order: Order,
+) -> Bool {
+  every at, entry in entries {
+    @has(key, order, entry.key) and every earlier in 0..at { entries[earlier].key < entry.key }
+  }
+}
+
+internal spec fn is_among<K: Owned, Data: Owned, Time: Plain + Key + Ordered>(
+  lot: Lot<K, Data, Time>,
+  entries: [Entry<Rank<Time>, ()>],
+  order: Order,
+) -> Bool {
+  entries.any(entry => entry.key == rank(lot, order))
 }

@@ -183,18 +183,6 @@ spec fn is_ahead<K: Key + Owned, Data: Owned, Time: Plain + Ordered>(
   is_plain(need) and lot.key == need.key and goes_before(lot, other, need.order)
 }
 
-// The entries come from the need's queue, in order.
-spec fn are_queued<K: Key + Copy + Owned, Time: Plain + Key + Ordered>(
-  entries: [sorted.Entry<Rank<Time>, ()>],
-  need: Need<K>,
-  shelves: Shelves<K, Time>,
-) -> Bool {
-  every at, entry in entries {
-    shelves.has(need.key, need.order, entry.key)
-      and every earlier in 0..at { entries[earlier].key < entry.key }
-  }
-}
-
 // For a plain need, every lot that has units to spare is among the entries.
 spec fn has_all_spare<K: Key + Owned, Data: Owned, Time: Plain + Key + Ordered>(
   entries: [sorted.Entry<Rank<Time>, ()>],
