@@ -3,7 +3,7 @@
 
 part proofs/ledger
 
-import ./lot { Counts, Lot, LotId, Units }
+import ./lot { Counts, Lot, LotId, Portion, Units, units_of }
 import ./receipt {
   Destination, Line, Receipt, ReceiptId, destination_of, outstanding_from, destinations_in,
   destinations_on,
@@ -210,6 +210,19 @@ internal spec fn Ledger.is_after_discard(
       and lot.counts.withdrawn == before.lots[at].counts.withdrawn
       and lot.counts.discarded
         == before.lots[at].counts.discarded + (if lot.id == id { units } else { 0 })
+  }
+}
+
+// Just these portions have been discarded, and no other count or receipt has changed.
+internal spec fn Ledger.is_after_discards(
+  self,
+  before: Ledger<K, Data, Time>,
+  portions: [Portion],
+) -> Bool {
+  @receipts == before.receipts and @lots.size == before.lots.size and every at, lot in @lots {
+    lot.is_same_delivery(before.lots[at])
+      and lot.counts.withdrawn == before.lots[at].counts.withdrawn
+      and lot.counts.discarded == before.lots[at].counts.discarded + units_of(portions, lot.id)
   }
 }
 

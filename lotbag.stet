@@ -3,7 +3,7 @@
 pub module
 
 import ./ledger { Ledger, are_totals, are_withdrawn, is_from_usable_lot }
-import ./lot as lot_types { units_of }
+import ./lot as lot_types { expired_units, portions_add_up_by_lot, units_of }
 import ./plan as plan_types { are_in_order, are_in_stock, meets, plan }
 import ./receipt as receipt_types {
   Scope, are_returned_last_first, is_in, outstanding_in, destinations_in,
@@ -265,14 +265,28 @@ pub fn Bag.discard_expired(edit self, now: Time) -> ignorable List<Portion> {
     before.is_expired(now) or @all_lots()[at].counts == before.counts
   }
 
+  // Nothing is left in an expired lot.
+  claim @all_lots().all(lot => not lot.is_expired(now) or lot.counts.held == 0)
+
+  // The portions are the units that were written off, and nothing else has changed.
+  claim @are_portions(result) and @ledger.is_after_discards(old @ledger, result)
+
   var portions = List<Portion>()
   for key, _ in @ledger.totals {
-    invariant portions.all(portion => @has_expired(portion.lot, now))
+    invariant @are_portions(portions)
+    invariant every lot in @all_lots() {
+      units_of(portions, lot.id) == if _rest.has(lot.key) { 0 } else { expired_units(lot, now) }
+    }
 
     portions.append(@expired(key, now))
   }
 
-  for portion in portions { @write_off(portion.lot, portion.units) }
+  for at, portion in portions {
+    invariant @ledger.is_after_discards(old @ledger, portions[..at])
+
+    @write_off(portion.lot, portion.units)
+  }
+
   portions
 }
 
@@ -285,11 +299,25 @@ fn Bag.write_off(edit self, id: LotId, units: Units) {
 
 // What a key's expired lots still hold, from the earliest expiry on.
 fn Bag.expired(self, key: K, now: Time) -> List<Portion> {
-  claim result.all(portion => @has_expired(portion.lot, now))
+  claim @are_portions(result)
+  claim every lot in @all_lots() {
+    units_of(result, lot.id) == if lot.key == key { expired_units(lot, now) } else { 0 }
+  }
 
   var portions = List<Portion>()
   queue = @shelves.queue(key, :earliest_expiry) else return portions
   for entry in queue.iter() {
+    invariant @shelves.are_queued(_rest.entries(), key, :earliest_expiry)
+    invariant @are_portions(portions)
+    invariant every lot in @all_lots() {
+      units_of(portions, lot.id)
+        == if lot.key == key and not is_among(lot, _rest.entries(), :earliest_expiry) {
+          expired_units(lot, now)
+        } else {
+          0
+        }
+    }
+
     lot = @ledger.lots[Int(entry.key.lot)]
     if not lot.is_expired(now) { break }
     portions.push(Portion { lot: lot.id, units: lot.counts.held })
@@ -355,7 +383,12 @@ pub fn Bag.counts(self, key: K) -> Counts {
 
 // The most that could be withdrawn under a key at `now`.
 pub fn Bag.available(self, key: K, now: Time) -> Int {
-  @counts(key).held - @expired(key, now).sum(portion => portion.units)
+  claim result == @all_lots()
+    .sum(lot => if lot.key == key { lot.counts.held - expired_units(lot, now) } else { 0 })
+
+  expired = @expired(key, now)
+  proof portions_add_up_by_lot(expired, @all_lots())
+  @counts(key).held - expired.sum(portion => portion.units)
 }
 
 pub fn Bag.receipt(self, id: ReceiptId) -> read Receipt<K, Time>? { @ledger.receipts.get(Int(id)) }
@@ -387,8 +420,9 @@ spec fn Bag.has_filed(
     and receipt.note == note
 }
 
-spec fn Bag.has_expired(self, id: LotId, now: Time) -> Bool {
-  @lot(id) is some(lot) and lot.is_expired(now)
+// Each is some units of a lot that exists.
+spec fn Bag.are_portions(self, portions: [Portion]) -> Bool {
+  portions.all(portion => portion.units > 0 and @lot(portion.lot) is not none)
 }
 
 // What a receipt still has outstanding, on the lines that a return is for.
@@ -414,7 +448,7 @@ spec fn Bag.has_returned(
 
 // The portions are the units that the lots have gained, and none of them is empty.
 spec fn Bag.has_gained(self, before: Bag<K, Data, Time>, portions: [Portion]) -> Bool {
-  portions.all(portion => portion.units > 0 and @lot(portion.lot) is not none)
+  @are_portions(portions)
     and @all_lots().size == before.all_lots().size
     and every at, lot in @all_lots() {
       lot.counts.held == before.all_lots()[at].counts.held + units_of(portions, lot.id)

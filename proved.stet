@@ -15,6 +15,7 @@ pub type Call<K: Owned, Time: Plain> =
   | lots(K, Order)
   | keys
   | counts(K)
+  | available(K, Time)
   | destinations(LotId)
 
 fn make<K: Key + Copy + Owned, Time: Plain + Key + Ordered>(
@@ -33,6 +34,7 @@ fn make<K: Key + Copy + Owned, Time: Plain + Key + Ordered>(
     :lots(key, order) => _ = bag.lots(key, order)
     :keys => _ = bag.keys()
     :counts(key) => _ = bag.counts(key)
+    :available(key, now) => _ = bag.available(key, now)
     :destinations(lot) => _ = bag.destinations(lot)
   }
 }
