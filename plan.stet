@@ -7,7 +7,7 @@ import ./ledger { is_from_usable_lot }
 import ./lot { Lot, LotId, Units }
 import ./receipt { Line, outstanding_from }
 import ./refusal { Refusal, Shortage }
-import ./shelf { Order, Rank, Shelves, goes_before, rank }
+import ./shelf { Order, Rank, Shelves, goes_before, is_among, rank }
 
 // Which of a key's lots to use. A listed lot that's empty or expired is passed over.
 pub type Choice =
@@ -48,13 +48,15 @@ internal fn plan<K: Key + Copy + Owned, Data: Owned, Time: Plain + Key + Ordered
   for position, need in needs {
     invariant meets(lines, needs[..position])
     invariant are_reserved(lines, Map(), reserved, lots, now)
-    invariant lines.all(line => is_in_turn(line, needs[line.need], lots, reserved, now))
+    invariant are_in_order(lines, needs, lots, now)
     invariant every key: K {
       stock(key, lots, reserved, now)
         == stock(key, lots, Map(), now) - demand(key, needs[..position])
     }
 
-    lines.append(meet(need, position, lots, shelves, now, edit reserved))
+    more = meet(need, position, lots, shelves, now, edit reserved)
+    proof stays_in_order(lines, more, position, needs, lots, reserved, now)
+    lines.append(more)
   }
 
   lines
@@ -91,9 +93,11 @@ fn meet<K: Key + Copy + Owned, Data: Owned, Time: Plain + Key + Ordered>(
 
   // Every listed lot is checked, so that a wrong one is noticed before the day that it's needed.
   if need.choice is :preferring(listed) | :only(listed) {
-    for id in listed {
+    for at, id in listed {
       invariant search.need == need and search.position == position
       invariant are_reserved(search.lines, old reserved, reserved, lots, now)
+      invariant search.lines.all(line => is_in_turn(line, need, lots, reserved, now))
+      invariant if search.missing > 0 { has_tried(at, need, lots, reserved, now) }
 
       lot = lots.get(Int(id)) else fail :unknown_lot(id)
       if lot.key != need.key { fail :lot_of_another_key(id) }
@@ -107,13 +111,17 @@ fn meet<K: Key + Copy + Owned, Data: Owned, Time: Plain + Key + Ordered>(
       invariant are_reserved(search.lines, old reserved, reserved, lots, now)
       invariant search.lines.all(line => is_in_turn(line, need, lots, reserved, now))
       invariant shelves.are_queued(_rest.entries(), need.key, need.order)
+      invariant if search.missing > 0 {
+        has_tried(listed_lots(need).size, need, lots, reserved, now)
+      }
+
       invariant if search.missing > 0 { has_all_spare(_rest.entries(), need, lots, reserved, now) }
 
       if search.missing == 0 { break }
       lot = lots[Int(entry.key.lot)]
       prove rank(lot, need.order) == entry.key
       prove every other in lots {
-        if is_ahead(other, lot, need) { spare(other, reserved, now) == 0 }
+        if is_ahead(other, lot, need) { is_too_few(spare(other, reserved, now), need) }
       }
 
       search.draw(lot, now, edit reserved)

@@ -75,11 +75,16 @@ spec fn spare<K: Owned, Data: Owned, Time: Plain + Ordered>(
   reserved: Reserved,
   now: Time,
 ) -> Int {
-  if lot.expires is some(expiry) and expiry <= now {
-    0
-  } else {
-    lot.counts.held - (reserved.get(lot.id) else 0)
-  }
+  usable_units(lot, reserved.get(lot.id) else 0, now)
+}
+
+// What a lot can still give, once some of its units are taken.
+spec fn usable_units<K: Owned, Data: Owned, Time: Plain + Ordered>(
+  lot: Lot<K, Data, Time>,
+  taken: Int,
+  now: Time,
+) -> Int {
+  if lot.expires is some(expiry) and expiry <= now { 0 } else { lot.counts.held - taken }
 }
 
 spec fn stock<K: Key + Owned, Data: Owned, Time: Plain + Ordered>(
@@ -147,7 +152,8 @@ proof fn lines_add_up_by_lot<K: Owned, Data: Owned, Time: Plain + Ordered>(
   }
 }
 
-// A plain need takes from a lot only if each unexpired lot that goes before it is used up.
+// A need takes from a lot only if each lot that's ahead of it has nothing more for that need. This
+// is judged once that need is served, so a later need's taking a skipped lot is no excuse.
 internal spec fn are_in_order<K: Key + Owned, Data: Owned, Time: Plain + Ordered>(
   lines: [Line<K>],
   needs: [Need<K>],
@@ -156,10 +162,43 @@ internal spec fn are_in_order<K: Key + Owned, Data: Owned, Time: Plain + Ordered
 ) -> Bool {
   every line in lines {
     every lot in lots {
-      if is_ahead(lot, lots[Int(line.lot)], needs[line.need]) and not lot.is_expired(now) {
-        outstanding_from(lines, lot.id) == lot.counts.held
+      if is_ahead(lot, lots[Int(line.lot)], needs[line.need]) {
+        is_too_few(usable_units(lot, taken_up_to(line.need, lines, lot.id), now), needs[line.need])
       }
     }
+  }
+}
+
+// The units that are taken from a lot for the need at this position, and for those before it.
+spec fn taken_up_to<K: Owned>(position: Int, lines: [Line<K>], lot: LotId) -> Int {
+  lines.sum(line => if line.need <= position and line.lot == lot { line.taken } else { 0 })
+}
+
+// A lot that has this many units left is of no use to the need.
+spec fn is_too_few<K: Owned>(units: Int, need: Need<K>) -> Bool {
+  if need.single_lot { units < need.quantity } else { units == 0 }
+}
+
+// The need may use `lot`, and should before `other`: the listed lots first, and then by its order.
+spec fn is_ahead<K: Key + Owned, Data: Owned, Time: Plain + Ordered>(
+  lot: Lot<K, Data, Time>,
+  other: Lot<K, Data, Time>,
+  need: Need<K>,
+) -> Bool {
+  allows(need, lot.key, lot.id)
+    and (place(need, lot.id) < place(need, other.id)
+      or (place(need, lot.id) == place(need, other.id) and goes_before(lot, other, need.order)))
+}
+
+// Where a need first lists a lot. All the lots that it doesn't list tie for the last place.
+spec fn place<K: Owned>(need: Need<K>, lot: LotId) -> Int {
+  listed_lots(need).find(lot) else listed_lots(need).size
+}
+
+spec fn listed_lots<K: Owned>(need: Need<K>) -> [LotId] {
+  match need.choice {
+    :any_lot => []
+    :preferring(listed) | :only(listed) => listed
   }
 }
 
@@ -171,19 +210,24 @@ spec fn is_in_turn<K: Key + Owned, Data: Owned, Time: Plain + Ordered>(
   now: Time,
 ) -> Bool {
   every lot in lots {
-    if is_ahead(lot, lots[Int(line.lot)], need) { spare(lot, reserved, now) == 0 }
+    if is_ahead(lot, lots[Int(line.lot)], need) { is_too_few(spare(lot, reserved, now), need) }
   }
 }
 
-spec fn is_ahead<K: Key + Owned, Data: Owned, Time: Plain + Ordered>(
-  lot: Lot<K, Data, Time>,
-  other: Lot<K, Data, Time>,
+// The need can get nothing more from the lots in the first places of its list.
+spec fn has_tried<K: Key + Owned, Data: Owned, Time: Plain + Ordered>(
+  places: Int,
   need: Need<K>,
+  lots: [Lot<K, Data, Time>],
+  reserved: Reserved,
+  now: Time,
 ) -> Bool {
-  is_plain(need) and lot.key == need.key and goes_before(lot, other, need.order)
+  every lot in lots {
+    if place(need, lot.id) < places { is_too_few(spare(lot, reserved, now), need) }
+  }
 }
 
-// For a plain need, every lot that has units to spare is among the entries.
+// Every lot that the need could still draw on is among the entries.
 spec fn has_all_spare<K: Key + Owned, Data: Owned, Time: Plain + Key + Ordered>(
   entries: [sorted.Entry<Rank<Time>, ()>],
   need: Need<K>,
@@ -192,8 +236,44 @@ spec fn has_all_spare<K: Key + Owned, Data: Owned, Time: Plain + Key + Ordered>(
   now: Time,
 ) -> Bool {
   every lot in lots {
-    if is_plain(need) and lot.key == need.key and spare(lot, reserved, now) > 0 {
-      entries.any(entry => entry.key == rank(lot, need.order))
+    if lot.key == need.key and not is_too_few(spare(lot, reserved, now), need) {
+      is_among(lot, entries, need.order)
+    }
+  }
+}
+
+// Serving the next need leaves the earlier ones in order.
+proof fn stays_in_order<K: Key + Owned, Data: Owned, Time: Plain + Ordered>(
+  lines: [Line<K>],
+  more: [Line<K>],
+  position: Int,
+  needs: [Need<K>],
+  lots: [Lot<K, Data, Time>],
+  reserved: Reserved,
+  now: Time,
+) {
+  require 0 <= position < needs.size
+  require lines.all(
+    line => 0 <= line.need < position and line.returned == 0 and 0 <= Int(line.lot) < lots.size
+  )
+  require more.all(
+    line => line.need == position and line.returned == 0 and 0 <= Int(line.lot) < lots.size
+  )
+  require are_in_order(lines, needs, lots, now)
+  require more.all(line => is_in_turn(line, needs[position], lots, reserved, now))
+  require every lot in lots {
+    (reserved.get(lot.id) else 0) == outstanding_from(lines + more, lot.id)
+  }
+
+  claim are_in_order(lines + more, needs, lots, now)
+
+  prove every lot in lots {
+    taken_up_to(position, lines + more, lot.id) == outstanding_from(lines + more, lot.id)
+  }
+
+  prove every line in lines {
+    every lot in lots {
+      taken_up_to(line.need, lines + more, lot.id) == taken_up_to(line.need, lines, lot.id)
     }
   }
 }
