@@ -4,7 +4,7 @@ pub module
 
 import ./ledger { Ledger, are_totals, are_withdrawn, is_from_usable_lot }
 import ./lot as lot_types { expired_units, portions_add_up_by_lot, units_of }
-import ./plan as plan_types { are_in_order, are_in_stock, meets, plan }
+import ./plan as plan_types { are_in_order, are_in_stock, is_blocked, is_well_formed, meets, plan }
 import ./receipt as receipt_types {
   Scope, are_returned_last_first, is_in, outstanding_in, destinations_in,
 }
@@ -113,8 +113,17 @@ pub fn Bag.withdraw_all(
     result.lines.all(line => is_from_usable_lot(line, @all_lots(), now))
   }
 
-  // It isn't refused while there's enough, and it uses the lots in the order that was asked for.
+  // It's refused only if a need can't be met from what the earlier ones leave. So plain needs
+  // aren't refused while there's enough.
+  claim if fails { is_blocked(needs, (old self).all_lots(), now) }
   claim if are_in_stock(needs, (old self).all_lots(), now) { succeeds }
+
+  // A wrong lot in a list is always noticed.
+  claim if succeeds {
+    needs.all(need => is_well_formed(need, (old self).all_lots()))
+  }
+
+  // It uses the lots in the order that was asked for.
   claim if succeeds {
     are_in_order(result.lines, needs, (old self).all_lots(), now)
   }

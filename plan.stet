@@ -42,18 +42,22 @@ internal fn plan<K: Key + Copy + Owned, Data: Owned, Time: Plain + Key + Ordered
   }
 
   claim if are_in_stock(needs, lots, now) { succeeds }
+  claim if fails { is_blocked(needs, lots, now) }
+  claim if succeeds { needs.all(need => is_well_formed(need, lots)) }
   claim if succeeds { are_in_order(result, needs, lots, now) }
 
   var lines = List<Line<K>>(), reserved: Reserved = Map()
   for position, need in needs {
     invariant meets(lines, needs[..position])
     invariant are_reserved(lines, Map(), reserved, lots, now)
+    invariant needs[..position].all(earlier => is_well_formed(earlier, lots))
     invariant are_in_order(lines, needs, lots, now)
     invariant every key: K {
       stock(key, lots, reserved, now)
         == stock(key, lots, Map(), now) - demand(key, needs[..position])
     }
 
+    proof is_blocked_unless_met(position, lines, needs, lots, reserved, now)
     more = meet(need, position, lots, shelves, now, edit reserved)
     proof stays_in_order(lines, more, position, needs, lots, reserved, now)
     lines.append(more)
@@ -87,6 +91,8 @@ fn meet<K: Key + Copy + Owned, Data: Owned, Time: Plain + Key + Ordered>(
   }
 
   claim if is_plain(need) and need.quantity <= stock(need.key, lots, old reserved, now) { succeeds }
+  claim if can_meet(need, lots, lot => spare(lot, old reserved, now)) { succeeds }
+  claim if succeeds { is_well_formed(need, lots) }
 
   wanted = Units.of(need.quantity) else fail :negative_quantity(need.quantity)
   var search = Search { need, position, missing: wanted }
@@ -98,6 +104,7 @@ fn meet<K: Key + Copy + Owned, Data: Owned, Time: Plain + Key + Ordered>(
       invariant are_reserved(search.lines, old reserved, reserved, lots, now)
       invariant search.lines.all(line => is_in_turn(line, need, lots, reserved, now))
       invariant if search.missing > 0 { has_tried(at, need, lots, reserved, now) }
+      invariant listed[..at].all(seen => lots.get(Int(seen)) is some(lot) and lot.key == need.key)
 
       lot = lots.get(Int(id)) else fail :unknown_lot(id)
       if lot.key != need.key { fail :lot_of_another_key(id) }
@@ -135,6 +142,7 @@ fn meet<K: Key + Copy + Owned, Data: Owned, Time: Plain + Key + Ordered>(
     }
 
     prove if is_plain(need) { stock(need.key, lots, reserved, now) == 0 }
+    proof cannot_be_met(need, search.lines, old reserved, reserved, lots, now)
     fail search.refusal()
   }
 

@@ -277,3 +277,104 @@ proof fn stays_in_order<K: Key + Owned, Data: Owned, Time: Plain + Ordered>(
     }
   }
 }
+
+// The first few needs can be served, in order, and what they leave can't meet the next one.
+internal spec fn is_blocked<K: Key + Copy + Owned, Data: Owned, Time: Plain + Ordered>(
+  needs: [Need<K>],
+  lots: [Lot<K, Data, Time>],
+  now: Time,
+) -> Bool {
+  opaque
+  any position in 0..needs.size {
+    any lines: List<Line<K>> { is_blocked_at(position, lines, needs, lots, now) }
+  }
+}
+
+spec fn is_blocked_at<K: Key + Owned, Data: Owned, Time: Plain + Ordered>(
+  position: Int,
+  lines: [Line<K>],
+  needs: [Need<K>],
+  lots: [Lot<K, Data, Time>],
+  now: Time,
+) -> Bool {
+  meets(lines, needs[..position])
+    and lines.all(line => is_from_usable_lot(line, lots, now))
+    and lots.all(lot => outstanding_from(lines, lot.id) <= lot.counts.held)
+    and are_in_order(lines, needs, lots, now)
+    and not can_meet(
+      needs[position],
+      lots,
+      lot => usable_units(lot, outstanding_from(lines, lot.id), now),
+    )
+}
+
+// The need makes sense, and the lots that it may use have enough left.
+spec fn can_meet<K: Key + Owned, Data: Owned, Time: Plain + Ordered>(
+  need: Need<K>,
+  lots: [Lot<K, Data, Time>],
+  left: fn(Lot<K, Data, Time>) -> Int,
+) -> Bool {
+  is_well_formed(need, lots)
+    and if need.single_lot {
+      need.quantity == 0
+        or lots.any(lot => allows(need, lot.key, lot.id) and left(lot) >= need.quantity)
+    } else {
+      lots.sum(lot => if allows(need, lot.key, lot.id) { left(lot) } else { 0 }) >= need.quantity
+    }
+}
+
+// The quantity isn't negative, and each listed lot is under the need's key.
+internal spec fn is_well_formed<K: Key + Owned, Data: Owned, Time: Plain + Ordered>(
+  need: Need<K>,
+  lots: [Lot<K, Data, Time>],
+) -> Bool {
+  need.quantity >= 0
+    and listed_lots(need).all(id => lots.get(Int(id)) is some(lot) and lot.key == need.key)
+}
+
+proof fn is_blocked_unless_met<K: Key + Copy + Owned, Data: Owned, Time: Plain + Ordered>(
+  position: Int,
+  lines: List<Line<K>>,
+  needs: [Need<K>],
+  lots: [Lot<K, Data, Time>],
+  reserved: Reserved,
+  now: Time,
+) {
+  require 0 <= position < needs.size, meets(lines, needs[..position])
+  require are_reserved(lines, Map(), reserved, lots, now), are_in_order(lines, needs, lots, now)
+  claim can_meet(needs[position], lots, lot => spare(lot, reserved, now))
+    or is_blocked(needs, lots, now)
+
+  prove can_meet(needs[position], lots, lot => spare(lot, reserved, now))
+    or is_blocked_at(position, lines, needs, lots, now)
+}
+
+// A search that has tried every lot, and is still short, was bound to be.
+proof fn cannot_be_met<K: Key + Owned, Data: Owned, Time: Plain + Ordered>(
+  need: Need<K>,
+  lines: [Line<K>],
+  before: Reserved,
+  after: Reserved,
+  lots: [Lot<K, Data, Time>],
+  now: Time,
+) {
+  require every at, lot in lots { Int(lot.id) == at }
+  require are_reserved(lines, before, after, lots, now)
+  require lines.all(line => suits(line, need)), lines.sum(line => line.taken) < need.quantity
+  require every lot in lots {
+    if allows(need, lot.key, lot.id) { is_too_few(spare(lot, after, now), need) }
+  }
+
+  claim not can_meet(need, lots, lot => spare(lot, before, now))
+
+  if need.single_lot {
+    prove lines.is_empty()
+  } else {
+    prove every lot in lots {
+      outstanding_from(lines, lot.id)
+        == if allows(need, lot.key, lot.id) { spare(lot, before, now) } else { 0 }
+    }
+
+    lines_add_up_by_lot(lines, lots)
+  }
+}
