@@ -5,8 +5,8 @@ part proofs/ledger
 
 import ./lot { Counts, Lot, LotId, Portion, Units, units_of }
 import ./receipt {
-  Destination, Line, Receipt, ReceiptId, destination_of, outstanding_from, destinations_in,
-  destinations_on,
+  Destination, Line, Receipt, ReceiptId, Scope, destination_of, outstanding_from, outstanding_in,
+  destinations_in, destinations_on,
 }
 
 internal type Ledger<K: Key + Copy + Owned, Data: Owned, Time: Plain + Ordered> {
@@ -29,7 +29,7 @@ internal type Ledger<K: Key + Copy + Owned, Data: Owned, Time: Plain + Ordered> 
   }
 
   // Each key's totals are those of its lots.
-  claim every key: K { are_totals(@totals.get(key) else Counts.empty(), key, @lots) }
+  claim are_all_totals(@totals, @lots)
 
   // A key has totals just when it has a lot.
   claim every key: K { @totals.has(key) == @lots.any(lot => lot.key == key) }
@@ -65,6 +65,8 @@ internal fn Ledger.add(
   arrived: Time,
   expires: Time?,
 ) -> LotId {
+  proved require (@totals.get(key) else Counts.empty()).received + units <= Int.max_value()
+
   id = LotId(@lots.size)
   @lots.push(Lot.new(id, key, units, data, arrived, expires))
   @totals.get_or_insert(key, Counts.empty()).receive(units)
@@ -80,6 +82,7 @@ internal fn Ledger.withdraw(
   note: Str,
 ) -> ReceiptId {
   proved require every line in lines { line.returned == 0 and is_from_usable_lot(line, @lots, now) }
+  proved require every lot in @lots { outstanding_from(lines, lot.id) <= lot.counts.held }
 
   claim Int(result) == old @receipts.size
   claim @receipts == old @receipts + [Receipt { id: result, at: now, note, lines: old lines }]
@@ -88,16 +91,37 @@ internal fn Ledger.withdraw(
   id = ReceiptId(@receipts.size)
   for position, line in lines {
     invariant are_withdrawn(lines[..position], old @lots, @lots)
-    invariant every key: K { are_totals(@totals.get(key) else Counts.empty(), key, @lots) }
+    invariant are_all_totals(@totals, @lots)
     invariant every key: K { @totals.has(key) == (old @totals).has(key) }
 
-    @lots[Int(line.lot)].withdraw(line.taken)
-    @totals[line.key].withdraw(line.taken)
+    prove outstanding_from(lines[..position], line.lot) + line.taken
+      <= outstanding_from(lines, line.lot)
+    withdraw_line(edit @lots, edit @totals, line)
   }
 
   @receipts.push(Receipt { id, at: now, note, lines })
   index_last_receipt(edit @lines_by_lot, @receipts, id)
   id
+}
+
+fn withdraw_line<K: Key + Copy + Owned, Data: Owned, Time: Plain + Ordered>(
+  edit lots: List<Lot<K, Data, Time>>,
+  edit totals: Map<K, Counts>,
+  line: Line<K>,
+) {
+  spec at = Int(line.lot)
+
+  proved require lots.get(at) is some(lot) and lot.key == line.key and line.taken <= lot.counts.held
+  proved require totals.has(line.key), are_all_totals(totals, lots)
+  claim identical(lots, (old lots).with_item_at(at, lots[at]))
+  claim lots[at].is_same_delivery((old lots)[at])
+  claim lots[at].counts.held == (old lots)[at].counts.held - line.taken
+  claim lots[at].counts.withdrawn == (old lots)[at].counts.withdrawn + line.taken
+  claim are_all_totals(totals, lots)
+  claim every key: K { totals.has(key) == (old totals).has(key) }
+
+  lots[Int(line.lot)].withdraw(line.taken)
+  totals[line.key].withdraw(line.taken)
 }
 
 fn index_last_receipt<K: Owned, Time: Plain>(
@@ -126,6 +150,8 @@ fn index_last_receipt<K: Owned, Time: Plain>(
 
 // Puts some of the units on one line of a receipt back in their lot.
 internal fn Ledger.give_back(edit self, id: ReceiptId, position: Int, units: Units) {
+  proved require @has_outstanding(id, position, units)
+
   edit line = @receipts[Int(id)].lines[position]
   line.give_back(units)
   @lots[Int(line.lot)].give_back(units)
@@ -133,6 +159,8 @@ internal fn Ledger.give_back(edit self, id: ReceiptId, position: Int, units: Uni
 }
 
 internal fn Ledger.discard(edit self, id: LotId, units: Units) {
+  proved require @holds(id, units)
+
   edit lot = @lots[Int(id)]
   lot.discard(units)
   @totals[lot.key].discard(units)
@@ -157,6 +185,16 @@ internal fn Ledger.destinations(self, id: LotId) -> List<Destination<Time>>? {
 
   proof trail_matches_search(destinations, addresses, id, @receipts, @receipts.size, 0)
   destinations
+}
+
+internal spec fn Ledger.has_outstanding(self, id: ReceiptId, position: Int, units: Int) -> Bool {
+  @receipts.get(Int(id)) is some(receipt)
+    and receipt.lines.get(position) is some(line)
+    and units <= line.taken - line.returned
+}
+
+internal spec fn Ledger.holds(self, id: LotId, units: Int) -> Bool {
+  @lots.get(Int(id)) is some(lot) and units <= lot.counts.held
 }
 
 // Each lot has given up just the units that these lines show.
@@ -224,6 +262,13 @@ internal spec fn Ledger.is_after_discards(
       and lot.counts.withdrawn == before.lots[at].counts.withdrawn
       and lot.counts.discarded == before.lots[at].counts.discarded + units_of(portions, lot.id)
   }
+}
+
+spec fn are_all_totals<K: Key + Owned, Data: Owned, Time: Plain + Ordered>(
+  totals: Map<K, Counts>,
+  lots: [Lot<K, Data, Time>],
+) -> Bool {
+  every key: K { are_totals(totals.get(key) else Counts.empty(), key, lots) }
 }
 
 // The discarded units follow from the other three.

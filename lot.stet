@@ -22,21 +22,29 @@ Counts is Equal
 internal fn Counts.empty() -> Counts { Counts {} }
 
 internal fn Counts.receive(edit self, units: Units) {
+  proved require @received + units <= Int.max_value()
+
   @received += units
   @held += units
 }
 
 internal fn Counts.withdraw(edit self, units: Units) {
+  proved require units <= @held
+
   @held -= units
   @withdrawn += units
 }
 
 internal fn Counts.give_back(edit self, units: Units) {
+  proved require units <= @withdrawn
+
   @withdrawn -= units
   @held += units
 }
 
 internal fn Counts.discard(edit self, units: Units) {
+  proved require units <= @held
+
   @held -= units
   @discarded += units
 }
@@ -73,11 +81,23 @@ internal fn Lot.new(
 // A lot is expired from the very time of its expiry.
 pub fn Lot.is_expired(self, now: Time) -> Bool { @expires is some(expiry) and expiry <= now }
 
-internal fn Lot.withdraw(edit self, units: Units) { @counts.withdraw(units) }
+internal fn Lot.withdraw(edit self, units: Units) {
+  proved require units <= @counts.held
 
-internal fn Lot.give_back(edit self, units: Units) { @counts.give_back(units) }
+  @counts.withdraw(units)
+}
 
-internal fn Lot.discard(edit self, units: Units) { @counts.discard(units) }
+internal fn Lot.give_back(edit self, units: Units) {
+  proved require units <= @counts.withdrawn
+
+  @counts.give_back(units)
+}
+
+internal fn Lot.discard(edit self, units: Units) {
+  proved require units <= @counts.held
+
+  @counts.discard(units)
+}
 
 // The same delivery, of the same size, though its units may have moved.
 internal spec fn Lot.is_same_delivery<K: Owned + Equal, Data: Owned, Time: Plain + Ordered>(

@@ -215,6 +215,7 @@ fn Bag.give_back_within(edit self, id: ReceiptId, scope: Scope<K>, quantity: Int
 
   var left = Units.of(quantity) else fail :negative_quantity(quantity)
   receipt = @receipt(id) else fail :unknown_receipt(id)
+  proof @ledger.returnable_fits(id, scope)
   limit = scope.returnable(receipt.lines)
   if quantity > limit { fail :exceeds_receipt(Excess { quantity, limit }) }
 
@@ -241,6 +242,7 @@ fn Bag.give_back_within(edit self, id: ReceiptId, scope: Scope<K>, quantity: Int
 }
 
 fn Bag.give_back_line(edit self, id: ReceiptId, position: Int, units: Units) -> Portion {
+  proved require @ledger.has_outstanding(id, position, units)
   claim @ledger.is_after_return(old @ledger, id)
   claim @lines(id)[position].is_after_return((old self).lines(id)[position], units)
   claim @lines(id) == (old self).lines(id).with_item_at(position, @lines(id)[position])
@@ -252,7 +254,11 @@ fn Bag.give_back_line(edit self, id: ReceiptId, position: Int, units: Units) -> 
   Portion { lot, units }
 }
 
-fn Bag.lines(self, id: ReceiptId) -> [Line<K>] { @ledger.receipts[Int(id)].lines }
+fn Bag.lines(self, id: ReceiptId) -> [Line<K>] {
+  proved require @receipt(id) is not none
+
+  @ledger.receipts[Int(id)].lines
+}
 
 // Writes off units that a lot holds, whether or not it has expired. This can't be undone.
 pub fn Bag.discard(edit self, id: LotId, quantity: Int) fails Refusal<K> {
@@ -293,6 +299,7 @@ pub fn Bag.discard_expired(edit self, now: Time) -> ignorable List<Portion> {
   for at, portion in portions {
     invariant @ledger.is_after_discards(old @ledger, portions[..at])
 
+    prove units_of(portions[..at], portion.lot) + portion.units <= units_of(portions, portion.lot)
     @write_off(portion.lot, portion.units)
   }
 
@@ -300,6 +307,7 @@ pub fn Bag.discard_expired(edit self, now: Time) -> ignorable List<Portion> {
 }
 
 fn Bag.write_off(edit self, id: LotId, units: Units) {
+  proved require @ledger.holds(id, units)
   claim @ledger.is_after_discard(old @ledger, id, units)
 
   @ledger.discard(id, units)
@@ -397,6 +405,11 @@ pub fn Bag.available(self, key: K, now: Time) -> Int {
 
   expired = @expired(key, now)
   proof portions_add_up_by_lot(expired, @all_lots())
+  prove expired.sum(portion => portion.units) <= @counts(key).held
+  prove every at in 0..=expired.size {
+    0 <= expired[..at].sum(portion => portion.units) <= expired.sum(portion => portion.units)
+  }
+
   @counts(key).held - expired.sum(portion => portion.units)
 }
 

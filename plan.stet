@@ -168,7 +168,7 @@ fn Search.draw<K: Key + Copy + Owned, Data: Owned, Time: Plain + Ordered>(
   now: Time,
   edit reserved: Reserved,
 ) {
-  proved require allows(@need, lot.key, lot.id)
+  proved require allows(@need, lot.key, lot.id), (reserved.get(lot.id) else 0) <= lot.counts.held
 
   if lot.is_expired(now) { return }
   spare_units = lot.counts.held - (reserved.get(lot.id) else 0)

@@ -1,6 +1,9 @@
 // Generic code is proved for the types that it's used with, so this file uses every call that has
 // a claim. It has no "pub module" line, so the package's users can't import it.
 
+must only panic explicitly
+
+import sorted
 import ./lotbag { Bag, Choice, LotId, Need, Order, Receipt, ReceiptId, Refusal }
 
 pub type Call<K: Owned, Time: Plain> =
@@ -12,6 +15,10 @@ pub type Call<K: Owned, Time: Plain> =
   | give_back_all(ReceiptId)
   | discard(LotId, Int)
   | discard_expired(Time)
+  | preview(List<Need<K>>, Time)
+  | lot(LotId)
+  | receipt(ReceiptId)
+  | history
   | lots(K, Order)
   | keys
   | counts(K)
@@ -22,6 +29,10 @@ fn make<K: Key + Copy + Owned, Time: Plain + Key + Ordered>(
   edit bag: Bag<K, Text, Time>,
   call: Call<K, Time>,
 ) {
+  // A queue can only panic when it gets to 2^48 lots.
+  claim never panics except [sorted.SortedMap.count_one_more]
+  claim terminates
+
   match call {
     :add(key, quantity, data, arrived, expires) => bag.add(key, quantity, data, arrived, expires)
     :withdraw(need, now, note) => _ = withdraw_one(edit bag, need, now, note)
@@ -31,6 +42,10 @@ fn make<K: Key + Copy + Owned, Time: Plain + Key + Ordered>(
     :give_back_all(receipt) => bag.give_back_all(receipt)
     :discard(lot, quantity) => bag.discard(lot, quantity)
     :discard_expired(now) => bag.discard_expired(now)
+    :preview(needs, now) => _ = bag.preview(needs, now)
+    :lot(lot) => _ = bag.lot(lot)
+    :receipt(receipt) => _ = bag.receipt(receipt)
+    :history => _ = (bag.all_lots(), bag.all_receipts())
     :lots(key, order) => _ = bag.lots(key, order)
     :keys => _ = bag.keys()
     :counts(key) => _ = bag.counts(key)

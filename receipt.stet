@@ -56,8 +56,8 @@ internal fn Scope.covers<K: Owned + Equal>(self, line: Line<K>) -> Bool {
   }
 }
 
-// The sum fits in an Int, since these lines are all of one key, and its total does.
 internal fn Scope.returnable<K: Owned + Equal>(self, lines: [Line<K>]) -> Int {
+  proved require outstanding_in(lines, self) <= Int.max_value()
   claim result == outstanding_in(lines, self)
 
   var total = 0

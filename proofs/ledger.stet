@@ -91,3 +91,41 @@ proof fn trail_matches_search<K: Owned, Time: Plain + Equal>(
     )
   }
 }
+
+// What a return is for fits in an Int, since it's all of one key, and that key's total does.
+internal proof fn Ledger.returnable_fits(self, id: ReceiptId, scope: Scope<K>) {
+  require 0 <= Int(id) < @receipts.size
+  claim outstanding_in(@receipts[Int(id)].lines, scope) <= Int.max_value()
+
+  lines = @receipts[Int(id)].lines
+  prove every lot in @lots { outstanding_from(lines, lot.id) <= lot.counts.withdrawn }
+  match scope {
+    :of_key(key) => {
+      key_adds_up_by_lot(lines, key, @lots)
+      prove outstanding_in(lines, scope) <= (@totals.get(key) else Counts.empty()).withdrawn
+    }
+    :of_lot(lot) => prove outstanding_in(lines, scope) == outstanding_from(lines, lot)
+  }
+}
+
+proof fn key_adds_up_by_lot<K: Owned + Equal, Data: Owned, Time: Plain + Ordered>(
+  lines: [Line<K>],
+  key: K,
+  lots: [Lot<K, Data, Time>],
+) {
+  require every at, lot in lots { Int(lot.id) == at }
+  require lines.all(line => 0 <= Int(line.lot) < lots.size and lots[Int(line.lot)].key == line.key)
+  claim outstanding_in(lines, :of_key(key))
+    == lots.sum(lot => if lot.key == key { outstanding_from(lines, lot.id) } else { 0 })
+
+  if lines.last() is some(last) {
+    earlier = lines[..lines.size - 1]
+    key_adds_up_by_lot(earlier, key, lots)
+    sum_differs_at(
+      lots,
+      Int(last.lot),
+      lot => if lot.key == key { outstanding_from(lines, lot.id) } else { 0 },
+      lot => if lot.key == key { outstanding_from(earlier, lot.id) } else { 0 },
+    )
+  }
+}
