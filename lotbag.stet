@@ -6,7 +6,7 @@ import ./ledger { Ledger, are_totals, are_withdrawn, is_from_usable_lot }
 import ./lot as lot_types { expired_units, portions_add_up_by_lot, units_of }
 import ./plan as plan_types { are_in_order, are_in_stock, is_blocked, is_well_formed, meets, plan }
 import ./receipt as receipt_types {
-  Scope, are_returned_last_first, is_in, outstanding_in, destinations_in,
+  Scope, are_returned_last_first, destinations_in, is_in, outstanding_in,
 }
 import ./refusal as refusal_types
 import ./shelf as shelf_types { Shelves, goes_before, is_among, rank }
@@ -221,6 +221,11 @@ fn Bag.give_back_within(edit self, id: ReceiptId, scope: Scope<K>, quantity: Int
 
   var portions = List<Portion>()
   for position in reverse 0..receipt.lines.size {
+    invariant @ledger.is_after_return(old @ledger, id)
+    invariant every at, line in @lines(id) {
+      is_in(line, scope) or line == (old self).lines(id)[at]
+    }
+
     invariant @lines(id)[..position] == (old self).lines(id)[..position]
     invariant outstanding_in(@lines(id), scope) == limit - quantity + left
     invariant left <= outstanding_in((old self).lines(id)[..position], scope)
@@ -234,10 +239,15 @@ fn Bag.give_back_within(edit self, id: ReceiptId, scope: Scope<K>, quantity: Int
 
     line = @lines(id)[position]
     units = if scope.covers(line) { min(left, line.outstanding()) } else { 0 }
-    if units > 0 { portions.push(@give_back_line(id, position, units)) }
+    if units == 0 { continue }
+    portions.push(@give_back_line(id, position, units))
+    prove is_in(@lines(id)[position], scope)
     left -= units
   }
 
+  // Without these steps, the claims above only pass by a long search.
+  prove left == 0
+  prove (old self).returnable(id, scope) == limit and @returnable(id, scope) == limit - quantity
   portions
 }
 
@@ -247,6 +257,11 @@ fn Bag.give_back_line(edit self, id: ReceiptId, position: Int, units: Units) -> 
   claim @lines(id)[position].is_after_return((old self).lines(id)[position], units)
   claim @lines(id) == (old self).lines(id).with_item_at(position, @lines(id)[position])
   claim if units > 0 { @has_gained(old self, [result]) }
+  claim every scope: Scope<K> {
+    outstanding_in(@lines(id), scope)
+      == outstanding_in((old self).lines(id), scope)
+        - (if is_in(@lines(id)[position], scope) { units } else { 0 })
+  }
 
   lot = @lines(id)[position].lot
   @ledger.give_back(id, position, units)

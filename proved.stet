@@ -1,5 +1,6 @@
-// Generic code is proved for the types that it's used with, so this file uses every call that has
-// a claim. It has no "pub module" line, so the package's users can't import it.
+// Generic code is proved for the types that it's used with, so this file makes every one of a
+// bag's calls. Add each new one here. It has no "pub module" line, so the package's users can't
+// import it, and the line below doesn't make their builds prove the package's guards.
 
 must only panic explicitly
 
