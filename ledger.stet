@@ -91,7 +91,6 @@ internal fn Ledger.withdraw(
   id = ReceiptId(@receipts.size)
   for position, line in lines {
     invariant are_withdrawn(lines[..position], old @lots, @lots)
-    invariant are_all_totals(@totals, @lots)
     invariant every key: K { @totals.has(key) == (old @totals).has(key) }
 
     prove outstanding_from(lines[..position], line.lot) + line.taken
@@ -139,7 +138,6 @@ fn index_last_receipt<K: Owned, Time: Plain>(
   claim every at, trail in lines_by_lot { is_trail(trail, LotId(at), receipts, receipts.size, 0) }
 
   for position, line in receipts[Int(id)].lines {
-    invariant lines_by_lot.size == old lines_by_lot.size
     invariant every at, trail in lines_by_lot {
       is_trail(trail, LotId(at), receipts, Int(id), position)
     }

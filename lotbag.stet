@@ -142,7 +142,7 @@ pub fn Bag.withdraw_all(
   receipt = @ledger.receipts[Int(id)]
   for position, line in receipt.lines {
     invariant @shelves.list_only(@ledger.lots) and @shelves.list_all(@ledger.lots)
-    invariant @shelves.list_no_empty(@ledger.lots, receipt.lines[position..])
+    invariant @shelves.list_no_empty(@ledger.lots, unfiled: receipt.lines[position..])
 
     @shelves.refile(@ledger.lots[Int(line.lot)])
   }

@@ -48,10 +48,10 @@ internal fn plan<K: Key + Copy + Owned, Data: Owned, Time: Plain + Key + Ordered
 
   var lines = List<Line<K>>(), reserved: Reserved = Map()
   for position, need in needs {
+    // The needs so far are served in order, and just their units are reserved.
     invariant meets(lines, needs[..position])
-    invariant are_reserved(lines, Map(), reserved, lots, now)
-    invariant needs[..position].all(earlier => is_well_formed(earlier, lots))
     invariant are_in_order(lines, needs, lots, now)
+    invariant are_reserved(lines, Map(), reserved, lots, now)
     invariant every key: K {
       stock(key, lots, reserved, now)
         == stock(key, lots, Map(), now) - demand(key, needs[..position])

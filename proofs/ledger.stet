@@ -73,9 +73,6 @@ proof fn trail_matches_search<K: Owned, Time: Plain + Equal>(
     last = end_position - 1
     if receipts[end].lines[last].lot == lot {
       count = addresses.size - 1
-      prove count >= 0
-        and Int(addresses[count].receipt) == end
-        and addresses[count].position == last
       trail_matches_search(destinations[..count], addresses[..count], lot, receipts, end, last)
     } else {
       trail_matches_search(destinations, addresses, lot, receipts, end, last)
@@ -121,11 +118,5 @@ proof fn key_adds_up_by_lot<K: Owned + Equal, Data: Owned, Time: Plain + Ordered
   if lines.last() is some(last) {
     earlier = lines[..lines.size - 1]
     key_adds_up_by_lot(earlier, key, lots)
-    sum_differs_at(
-      lots,
-      Int(last.lot),
-      lot => if lot.key == key { outstanding_from(lines, lot.id) } else { 0 },
-      lot => if lot.key == key { outstanding_from(earlier, lot.id) } else { 0 },
-    )
   }
 }

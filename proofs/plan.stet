@@ -270,12 +270,6 @@ proof fn stays_in_order<K: Key + Owned, Data: Owned, Time: Plain + Ordered>(
   prove every lot in lots {
     taken_up_to(position, lines + more, lot.id) == outstanding_from(lines + more, lot.id)
   }
-
-  prove every line in lines {
-    every lot in lots {
-      taken_up_to(line.need, lines + more, lot.id) == taken_up_to(line.need, lines, lot.id)
-    }
-  }
 }
 
 // The first few needs can be served, in order, and what they leave can't meet the next one.
@@ -332,6 +326,7 @@ internal spec fn is_well_formed<K: Key + Owned, Data: Owned, Time: Plain + Order
     and listed_lots(need).all(id => lots.get(Int(id)) is some(lot) and lot.key == need.key)
 }
 
+// The lines so far show that the withdrawal is blocked, if the next need can't be met.
 proof fn is_blocked_unless_met<K: Key + Copy + Owned, Data: Owned, Time: Plain + Ordered>(
   position: Int,
   lines: List<Line<K>>,
@@ -367,14 +362,5 @@ proof fn cannot_be_met<K: Key + Owned, Data: Owned, Time: Plain + Ordered>(
 
   claim not can_meet(need, lots, lot => spare(lot, before, now))
 
-  if need.single_lot {
-    prove lines.is_empty()
-  } else {
-    prove every lot in lots {
-      outstanding_from(lines, lot.id)
-        == if allows(need, lot.key, lot.id) { spare(lot, before, now) } else { 0 }
-    }
-
-    lines_add_up_by_lot(lines, lots)
-  }
+  if not need.single_lot { lines_add_up_by_lot(lines, lots) }
 }
