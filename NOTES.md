@@ -22,4 +22,5 @@
 - A returned unit counts as held again, and its lot keeps its arrival and its expiry. A return to an expired lot is accepted, and those units can then only be discarded.
 - A listed lot that's unknown or under another key gets the withdrawal refused, even if it wouldn't have been needed. One that's empty, expired or listed twice is passed over.
 - A refusal reports the first need that couldn't be met.
+- `keys()` lists a key from its first lot on, even while it holds nothing.
 - A discard can't be undone.

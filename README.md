@@ -73,13 +73,22 @@ A withdrawal's time goes by the lots that it looks at, and not by the bag's hist
 The bag lives in memory, and never forgets a lot or a receipt. Half a million of each took about 300 MB at the peak.
 
 ## What's proved
-- For every lot, the units held, withdrawn and discarded add up to the units received. Its withdrawn units are exactly those still out on receipts, and a key's counts are the sums of its lots'.
-- No receipt has units of a lot that was expired at the time given for the withdrawal.
-- A withdrawal that's refused changes nothing. One that succeeds gives each need exactly its quantity, from lots of its key, keeping to `single_lot` and `:only`, and each lot gives up just what the receipt shows.
-- A need without `single_lot` or a `choice` uses a lot only when the unexpired lots that go before it are used up. A withdrawal of such needs isn't refused while the unexpired lots hold enough.
-- A return of a quantity is refused exactly when that's negative or more than its receipt has out, or there's no such receipt, and it then changes nothing. Otherwise each unit goes back to the lot that it came from. After `give_back_all`, nothing is out on the receipt.
-- `discard` writes off just what it's told to, and only units that the lot holds. `discard_expired` leaves unexpired lots alone.
+- **No unit appears or vanishes.** For every lot, the units held, withdrawn and discarded add up to the units received. Its withdrawn units are exactly those still out on receipts, and a key's counts are the sums of its lots'. A lot keeps the key, data, arrival and expiry that it was added with.
+- **No expired lot is chosen.** No receipt has units of a lot that was expired at the time given for the withdrawal.
+- **A withdrawal is whole, or takes nothing.** One that succeeds gives each need exactly its quantity, from lots of its key, keeping to `single_lot` and `:only`. Its receipt is filed with its time and note, and each lot gives up just what that shows. `withdraw` does exactly what `withdraw_all` does for one need, and both get the lines or the refusal that `preview` gave.
+- **Lots are used in order,** with the listed ones first. A need takes from a lot only when each one before it is expired, used up or, for `single_lot`, too small.
+- **A withdrawal is refused only when a need can't be met:** its quantity is negative, it lists a lot that isn't under its key, or the earlier needs left too little in the lots that it may use.
+- **A return can't exceed its receipt.** A return of a quantity is refused exactly when that's negative or more than its receipt has out, or there's no such receipt, and it then changes nothing. Otherwise it comes off the receipt's last lines first, each unit goes back to the lot that it came from, and the portions reported are the units that moved. The receipt keeps its time and note. After `give_back_all`, nothing is out on it.
+- **Discards write off just what they should.** `discard` writes off what it's told to, and only units that the lot holds. `discard_expired` empties every expired lot, reports just those units, and leaves the other lots and the receipts alone.
+- **A recall leaves nothing out.** `destinations` gives exactly what reading every line of every receipt would, in that order.
+- **The other queries agree with the lots.** `available` is what a key's unexpired lots hold, `lots` lists just those that hold units, in order, and `keys` lists each key that has had a lot, once.
+- **No call on a bag panics or runs forever,** whatever its arguments, unless the bag outgrows its memory or a key gets to 2^48 lots.
 
-The proofs are checked for Int keys with Int times, and for Text keys with Moments (proved.stet). They cover calls that return. Some indexes and sums are checked at run time instead, and would panic if the package had a bug there.
+The proofs are checked for Int keys with Int times, and for Text keys with Moments, each with Text as its data (proved.stet). They rely on the claims of std and of the `sorted` package. `stet prove` also goes through the demo, and says "Not proved" of the lines that the demo doesn't call. `stet prove proved.stet` covers those.
 
-The rest is only tested, mostly against a model that moves one unit at a time: which lots a need with `single_lot` or a `choice` gets, and when it's refused; which lines a partial return comes off; that `discard_expired` misses nothing; what refusals, returns and discards report; and `destinations`, `available` and `lots`.
+The rest is only tested, mostly against a model that moves one unit at a time:
+- which refusal a call gives, and its numbers and message
+- the order of a receipt's lines, of the portions that are reported, and of `keys`
+- the defaults for a need's options, and that a new bag is empty
+- other types of key, data and time, for which indexes and sums are checked at run time
+- that a call's time doesn't grow with the bag's history (test/large.stet)
