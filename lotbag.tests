@@ -353,3 +353,12 @@ test "an arrival only orders the lots, even if it's far ahead or after the expir
   receipt = pantry.withdraw("tea", 1, now: 0, order: each(Order.all))
   expect items(pantry, receipt.lines) == "ahead:1" and pantry.available("tea", 0) == 0
 }
+
+// If each turn looked at all the keys so far, this would take minutes.
+test "what has expired can be discarded every turn, however many keys have come and gone" {
+  var pantry = Pantry.new()
+  for turn in 0..100_000 {
+    special = pantry.add("special {turn}", 1, "", arrived: turn, expires: turn + 1)
+    expect pantry.discard_expired(turn + 1) == portions([(special, 1)])
+  }
+}
