@@ -1,0 +1,134 @@
+// Checks that a call's time doesn't grow with what it has no need to look at. Each time is compared
+// with another from the same run, so the machine's speed doesn't matter.
+
+import lotbag { Bag, LotId, Need, Order, ReceiptId }
+
+type Stock = Bag<Int, (), Int>
+
+const ore = 0  // The key that the calls are about.
+const clutter_size = 100_000
+const repeats = 500
+
+// What else a bag may have in it.
+type Clutter =
+  | used_up_keys
+  | discarded_keys
+  | stocked_keys
+  | used_up_lots
+  | discarded_lots
+  | later_lots
+  | receipts
+
+// `keys` and `lots` are left out, since their answers grow with the clutter.
+type Call =
+  | add
+  | withdraw
+  | preview
+  | give_back
+  | give_back_to_lot
+  | give_back_all
+  | discard
+  | discard_expired
+  | available
+  | counts
+  | destinations
+  | look_up
+
+// The calls use lot 1 and receipt 1, and trace lot 0. No lot that holds units expires before 9.
+fn new_stock() -> Stock {
+  var bag = Stock.new()
+  for quantity in [1, 1_000_000_000] {
+    bag.add(ore, 2 * quantity, (), arrived: 1, expires: 9)
+    bag.withdraw(ore, quantity + 1, now: 0)
+  }
+
+  bag
+}
+
+fn cluttered(clutter: Clutter) -> Stock {
+  var bag = new_stock()
+  for n in 1..=clutter_size {
+    match clutter {
+      :used_up_keys | :used_up_lots => {
+        key = if clutter == :used_up_keys { n } else { ore }
+        bag.add(key, 1, (), arrived: 0, expires: 1)
+        bag.withdraw(key, 1, now: 0)
+      }
+      :discarded_keys => bag.add(n, 1, (), arrived: 0, expires: 1)
+      :discarded_lots => bag.add(ore, 1, (), arrived: 0, expires: 1)
+      :stocked_keys => bag.add(n, 1, (), arrived: 0, expires: 9)
+      :later_lots => bag.add(ore, 1, (), arrived: 2, expires: 10)
+      :receipts => bag.withdraw(ore, 1, now: 0)
+    }
+  }
+
+  bag.discard_expired(1)
+  bag
+}
+
+// A query's answer is checked, so that the compiler can't drop the call.
+fn make(edit bag: Stock, call: Call, n: Int) {
+  now = 1 + n % 8
+  order = Order.all[n % 2]
+  match call {
+    :add => bag.add(ore, 1, (), arrived: 1, expires: 9)
+    :withdraw => bag.withdraw(ore, 1, now, order: order, single_lot: n % 3 == 0)
+    :preview => check(bag.preview([Need { key: ore, quantity: 1, order }], now).size == 1)
+    :give_back => bag.give_back(ReceiptId(1), ore, 1)
+    :give_back_to_lot => bag.give_back_to_lot(ReceiptId(1), LotId(1), 1)
+    :give_back_all => bag.give_back_all(bag.withdraw(ore, 1, now).id)
+    :discard => bag.discard(LotId(1), 1)
+    :discard_expired => {
+      bag.add(ore, 1, (), arrived: 0, expires: now)
+      check(bag.discard_expired(now).size == 1)
+    }
+    :available => check(bag.available(ore, now) > 0)
+    :counts => check(bag.counts(ore).held > 0)
+    :destinations => check(bag.destinations(LotId(0))?.size == 1)
+    :look_up => check(bag.lot(LotId(1)) is not none and bag.receipt(ReceiptId(1)) is not none)
+  }
+}
+
+fn check(holds: Bool) {
+  if not holds { panic("a call gave the wrong answer") }
+}
+
+// The best of a few tries, so that neither a pause of the machine nor a list's growing counts.
+fn time_of<E>(work: fn() fails E) -> Duration fails E {
+  var best = 24h
+  for _ in 0..5 {
+    start = Clock.monotonic()
+    work()
+    best = min(best, Clock.monotonic() - start)
+  }
+
+  best
+}
+
+fn time_of_calls(take bag: Stock, call: Call) -> Duration {
+  time_of(() => {
+    for n in 0..repeats { make(edit bag, call, n) }
+  })
+}
+
+// The margin allows for deeper indexes, but not for a search.
+fn keeps_pace(what: Str, time: Duration, usual: Duration) -> Bool {
+  if time <= usual * 20 + 5ms { return true }
+  Console.print("{what} took {time}, against {usual}")
+  false
+}
+
+fn main() -> u8 {
+  var code: u8 = 0
+  for clutter in Clutter.all {
+    bag = cluttered(clutter)
+    for call in Call.all {
+      what = "{call.name} among {clutter.name}"
+      if not keeps_pace(what, time_of_calls(copy bag, call), time_of_calls(new_stock(), call)) {
+        code = 1
+      }
+    }
+  }
+
+  code
+}
