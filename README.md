@@ -68,7 +68,7 @@ Lots that tie go in the order that they were added. To prefer lots by their data
 Needs are served as they're listed, each from what the earlier ones left. So if a key comes up twice, put the fussier need first.
 
 ## Costs
-A withdrawal's time goes by the lots that it looks at, and not by the bag's history. With half a million lots under one key, an add, a small withdrawal or a return takes about 2 microseconds. A need does step over each lot that it can't use: one that's expired but not yet discarded, too small for `single_lot`, or used up by an earlier need in the same call. So call `discard_expired` now and then. A return looks at each line of its receipt.
+A withdrawal's time goes by the lots that it looks at, and not by the bag's history. With half a million lots under one key, an add, a small withdrawal or a return takes about 2 microseconds. A need does step over each lot that it can't use: one that's expired but not yet discarded, too small for `single_lot`, or used up by an earlier need in the same call. So call `discard_expired` now and then, which only looks at the lots that have expired. A return looks at each line of its receipt.
 
 The bag lives in memory, and never forgets a lot or a receipt. Half a million of each took about 300 MB at the peak.
 
@@ -91,4 +91,4 @@ The rest is only tested, mostly against a model that moves one unit at a time:
 - the order of a receipt's lines, of the portions that are reported, and of `keys`
 - the defaults for a need's options, and that a new bag is empty
 - other types of key, data and time, for which indexes and sums are checked at run time
-- that a call's time doesn't grow with the bag's history (test/large.stet)
+- that a call's time doesn't grow with the bag's history (test/growth.stet and test/large.stet)

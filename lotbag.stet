@@ -9,7 +9,7 @@ import ./receipt as receipt_types {
   Scope, are_returned_last_first, destinations_in, is_in, outstanding_in,
 }
 import ./refusal as refusal_types
-import ./shelf as shelf_types { Shelves, goes_before, is_among, rank }
+import ./shelf as shelf_types { Queue, Shelves, are_by_expiry, goes_before, is_among, rank }
 
 pub type LotId = lot_types.LotId
 pub type Units = lot_types.Units
@@ -35,6 +35,7 @@ pub type Bag<K: Key + Copy + Owned, Data: Owned = (), Time: Plain + Key + Ordere
 }
   claim @shelves.list_only(@ledger.lots) and @shelves.list_all(@ledger.lots)
   claim @shelves.list_no_empty(@ledger.lots, unfiled: [])
+  claim @shelves.list_dated(@ledger.lots)
 
 pub fn Bag.new() -> Bag<K, Data, Time> { Bag { ledger: Ledger.new(), shelves: Shelves.new() } }
 
@@ -143,6 +144,7 @@ pub fn Bag.withdraw_all(
   for position, line in receipt.lines {
     invariant @shelves.list_only(@ledger.lots) and @shelves.list_all(@ledger.lots)
     invariant @shelves.list_no_empty(@ledger.lots, unfiled: receipt.lines[position..])
+    invariant @shelves.list_dated(@ledger.lots)
 
     @shelves.refile(@ledger.lots[Int(line.lot)])
   }
@@ -288,7 +290,7 @@ pub fn Bag.discard(edit self, id: LotId, quantity: Int) fails Refusal<K> {
   @write_off(id, units)
 }
 
-// Discards all that the expired lots hold, and says what that was.
+// Discards all that the expired lots hold, and says what that was, key by key.
 pub fn Bag.discard_expired(edit self, now: Time) -> ignorable List<Portion> {
   // Nothing that could still be used is thrown away.
   claim every at, before in (old self).all_lots() {
@@ -301,15 +303,9 @@ pub fn Bag.discard_expired(edit self, now: Time) -> ignorable List<Portion> {
   // The portions are the units that were written off, and nothing else has changed.
   claim @are_portions(result) and @ledger.is_after_discards(old @ledger, result)
 
-  var portions = List<Portion>()
-  for key, _ in @ledger.totals {
-    invariant @are_portions(portions)
-    invariant every lot in @all_lots() {
-      units_of(portions, lot.id) == if _rest.has(lot.key) { 0 } else { expired_units(lot, now) }
-    }
-
-    portions.append(@expired(key, now))
-  }
+  proof @shelves.dated.is_ascending_when_valid()
+  portions = @key_by_key(@expired(@shelves.dated, now))
+  prove every lot in @all_lots() { units_of(portions, lot.id) == expired_units(lot, now) }
 
   for at, portion in portions {
     invariant @ledger.is_after_discards(old @ledger, portions[..at])
@@ -321,6 +317,21 @@ pub fn Bag.discard_expired(edit self, now: Time) -> ignorable List<Portion> {
   portions
 }
 
+// Puts the portions in the order of `keys()`. Those of one key stay in the order that they had.
+fn Bag.key_by_key(self, portions: [Portion]) -> List<Portion> {
+  proved require @are_portions(portions)
+  claim @are_portions(result)
+  claim every lot in @all_lots() { units_of(result, lot.id) == units_of(portions, lot.id) }
+
+  var placed = portions.map(portion => {
+    key = @ledger.lots[Int(portion.lot)].key
+    (@ledger.totals.position(key) else panic("a lot's key has totals"), portion)
+  })
+
+  placed.sort_by_int(((position, _)) => position)
+  placed.map(((_, portion)) => portion)
+}
+
 fn Bag.write_off(edit self, id: LotId, units: Units) {
   proved require @ledger.holds(id, units)
   claim @ledger.is_after_discard(old @ledger, id, units)
@@ -329,25 +340,28 @@ fn Bag.write_off(edit self, id: LotId, units: Units) {
   @shelves.refile(@ledger.lots[Int(id)])
 }
 
-// What a key's expired lots still hold, from the earliest expiry on.
-fn Bag.expired(self, key: K, now: Time) -> List<Portion> {
+// What a queue's expired lots still hold, from the earliest expiry on.
+fn Bag.expired(self, queue: Queue<Time>, now: Time) -> List<Portion> {
+  proved require queue.is_valid() and are_by_expiry(queue.entries(), @all_lots())
   claim @are_portions(result)
   claim every lot in @all_lots() {
-    units_of(result, lot.id) == if lot.key == key { expired_units(lot, now) } else { 0 }
+    units_of(result, lot.id)
+      == if is_among(lot, queue.entries(), :earliest_expiry) { expired_units(lot, now) } else { 0 }
   }
 
   var portions = List<Portion>()
-  queue = @shelves.queue(key, :earliest_expiry) else return portions
   for entry in queue.iter() {
-    invariant @shelves.are_queued(_rest.entries(), key, :earliest_expiry)
+    invariant are_by_expiry(_rest.entries(), @all_lots())
+    invariant _rest.entries().all(later => queue.entries().any(each => each.key == later.key))
     invariant @are_portions(portions)
     invariant every lot in @all_lots() {
       units_of(portions, lot.id)
-        == if lot.key == key and not is_among(lot, _rest.entries(), :earliest_expiry) {
-          expired_units(lot, now)
-        } else {
-          0
-        }
+        == if is_among(lot, queue.entries(), :earliest_expiry)
+            and not is_among(lot, _rest.entries(), :earliest_expiry) {
+              expired_units(lot, now)
+            } else {
+              0
+            }
     }
 
     lot = @ledger.lots[Int(entry.key.lot)]
@@ -418,7 +432,8 @@ pub fn Bag.available(self, key: K, now: Time) -> Int {
   claim result == @all_lots()
     .sum(lot => if lot.key == key { lot.counts.held - expired_units(lot, now) } else { 0 })
 
-  expired = @expired(key, now)
+  queue = @shelves.queue(key, :earliest_expiry) else return 0
+  expired = @expired(queue, now)
   proof portions_add_up_by_lot(expired, @all_lots())
   prove expired.sum(portion => portion.units) <= @counts(key).held
   prove every at in 0..=expired.size {

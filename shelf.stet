@@ -38,9 +38,11 @@ fn Shelf.new() -> Shelf<Time> {
 
 internal type Shelves<K: Key + Copy + Owned, Time: Plain + Key + Ordered> {
   by_key: Map<K, Shelf<Time>>,
+  pub readonly dated: Queue<Time>,  // The lots of every key that have an expiry, by that expiry.
 }
+  claim @dated.is_valid()
 
-internal fn Shelves.new() -> Shelves<K, Time> { Shelves { by_key: Map() } }
+internal fn Shelves.new() -> Shelves<K, Time> { Shelves { by_key: Map(), dated: SortedMap.new() } }
 
 internal fn Shelves.queue(self, key: K, order: Order) -> read Queue<Time>? {
   from self
@@ -81,9 +83,21 @@ internal fn Shelves.refile<K: Key + Copy + Owned, Time: Plain + Key + Ordered, D
     }
   }
 
+  claim every at: Rank<Time> {
+    @dated.has(at)
+      == if at == rank(lot, :earliest_expiry) and lot.expires is not none {
+        lot.counts.held > 0
+      } else {
+        (old self).dated.has(at)
+      }
+  }
+
   edit shelf = @by_key.get_or_insert(lot.key, Shelf.new())
   set_listed(edit shelf.by_arrival, rank(lot, :oldest), lot.counts.held > 0)
   set_listed(edit shelf.by_expiry, rank(lot, :earliest_expiry), lot.counts.held > 0)
+  if lot.expires is not none {
+    set_listed(edit @dated, rank(lot, :earliest_expiry), lot.counts.held > 0)
+  }
 }
 
 fn set_listed<Time: Plain + Key + Ordered>(
@@ -168,6 +182,32 @@ internal spec fn Shelves.list_no_empty<K: Key + Copy + Owned, Time: Plain + Key 
         unfiled.any(line => line.lot == lot.id)
       }
     }
+  }
+}
+
+// The dated lots are just those on the keys' shelves that have an expiry.
+internal spec fn Shelves.list_dated<K: Key + Copy + Owned, Time: Plain + Key + Ordered, Data: Owned>(
+  self,
+  lots: [Lot<K, Data, Time>],
+) -> Bool {
+  every at: Rank<Time> {
+    @dated.has(at)
+      == (0 <= Int(at.lot) < lots.size
+        and not at.is_undated
+        and @has(lots[Int(at.lot)].key, :earliest_expiry, at))
+  }
+}
+
+// The entries are lots that hold units, from the earliest expiry on.
+internal spec fn are_by_expiry<K: Owned, Data: Owned, Time: Plain + Key + Ordered>(
+  entries: [Entry<Rank<Time>, ()>],
+  lots: [Lot<K, Data, Time>],
+) -> Bool {
+  every at, entry in entries {
+    lots.get(Int(entry.key.lot)) is some(lot)
+      and lot.counts.held > 0
+      and rank(lot, :earliest_expiry) == entry.key
+      and every earlier in 0..at { entries[earlier].key < entry.key }
   }
 }
 
