@@ -362,3 +362,12 @@ test "what has expired can be discarded every turn, however many keys have come 
     expect pantry.discard_expired(turn + 1) == portions([(special, 1)])
   }
 }
+
+// If each need stepped over the lots that the earlier ones had used up, this would take minutes.
+test "a day's orders for one key can be withdrawn together" {
+  var pantry = Pantry.new()
+  for n in 0..100_000 { pantry.add("phone", 1, "", arrived: n) }
+  orders = List.filled(100_000, Need<Text> { key: "phone", quantity: 1 })
+  lines = pantry.withdraw_all(orders, now: 0).lines
+  expect lines.size == orders.size and lines.all(line => Int(line.lot) == line.need)
+}
