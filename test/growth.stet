@@ -8,6 +8,7 @@ type Stock = Bag<Int, (), Int>
 const ore = 0  // The key that the calls are about.
 const clutter_size = 100_000
 const repeats = 500
+const need_count = 10_000
 
 // What else a bag may have in it.
 type Clutter =
@@ -118,17 +119,66 @@ fn keeps_pace(what: Str, time: Duration, usual: Duration) -> Bool {
   false
 }
 
-fn main() -> u8 {
-  var code: u8 = 0
+fn calls_ignore_clutter() -> Bool {
+  var passes = true
   for clutter in Clutter.all {
     bag = cluttered(clutter)
     for call in Call.all {
-      what = "{call.name} among {clutter.name}"
-      if not keeps_pace(what, time_of_calls(copy bag, call), time_of_calls(new_stock(), call)) {
-        code = 1
+      time = time_of_calls(copy bag, call)
+      usual = time_of_calls(new_stock(), call)
+      if not keeps_pace("{call.name} among {clutter.name}", time, usual) { passes = false }
+    }
+  }
+
+  passes
+}
+
+// How the needs of one withdrawal differ from each other.
+type Mix = alike | two_keys | two_orders | three_sizes | some_single | preferring | only
+
+// The nth need, which uses up one lot's worth.
+fn need_of(mix: Mix, n: Int, order: Order, single_lot: Bool, lot: LotId) -> Need<Int> {
+  need = Need<Int> { key: ore, quantity: 2, order, single_lot }
+  match mix {
+    :alike => need
+    :two_keys => Need { ..need, key: n % 2 }
+    :two_orders => Need { ..need, order: Order.all[n % 2] }
+    :three_sizes => Need { ..need, quantity: 2 + n % 3 }
+    :some_single => Need { ..need, single_lot: n % 2 == 0 }
+    :preferring => Need { ..need, choice: if n % 2 == 0 { :preferring([lot]) } else { :any_lot } }
+    :only => Need { ..need, choice: if n % 2 == 0 { :only([lot]) } else { :any_lot } }
+  }
+}
+
+// Needs take about as long together as they do one at a time.
+fn batch_keeps_pace(mix: Mix, order: Order, single_lot: Bool) -> Bool {
+  var bag = Stock.new(), needs = List<Need<Int>>()
+  bag.add(ore, 1, (), arrived: 0, expires: 1)  // Too small for a single lot, and always first.
+  for n in 0..need_count {
+    need = need_of(mix, n, order, single_lot, LotId(n + 1))
+    bag.add(need.key, need.quantity, (), arrived: n, expires: 1 + n)
+    needs.push(need)
+  }
+
+  time = time_of(() => bag.give_back_all(bag.withdraw_all(needs, now: 0).id))
+  usual = time_of(() => {
+    for receipt in needs.map(need => bag.withdraw_all([need], now: 0).id) {
+      bag.give_back_all(receipt)
+    }
+  })
+
+  keeps_pace("{mix.name} needs by {order.name}, single_lot: {single_lot}", time, usual)
+}
+
+fn main() -> u8 {
+  var passes = calls_ignore_clutter()
+  for mix in Mix.all {
+    for order in Order.all {
+      for single_lot in [false, true] {
+        if not batch_keeps_pace(mix, order, single_lot) { passes = false }
       }
     }
   }
 
-  code
+  if passes { 0 } else { 1 }
 }
