@@ -68,9 +68,12 @@ Lots that tie go in the order that they were added. To prefer lots by their data
 Needs are served as they're listed, each from what the earlier ones left. So if a key comes up twice, put the fussier need first.
 
 ## Costs
-A withdrawal's time goes by the lots that it looks at, and not by the bag's history. With half a million lots under one key, an add, a small withdrawal or a return takes about 2 microseconds. A need does step over each lot that it can't use: one that's expired but not yet discarded, too small for `single_lot`, or used up by an earlier need in the same call. So call `discard_expired` now and then, which only looks at the lots that have expired. A return looks at each line of its receipt.
+With half a million lots under one key, an add, a small withdrawal or a return takes 2 or 3 microseconds. Keys and lots that hold nothing don't slow a call down, and nor do other receipts. These do:
+- A withdrawal steps over its key's lots that are expired but not yet discarded, and so does `available`. So call `discard_expired` now and then, which only looks at the lots that have expired.
+- With `single_lot`, it also steps over the lots that are too small or that its earlier needs used up, once for each different quantity that it asks for.
+- A return looks at each line of its receipt.
 
-The bag lives in memory, and never forgets a lot or a receipt. Half a million of each took about 300 MB at the peak.
+The bag lives in memory, and never forgets a lot or a receipt. Half a million of each took about 320 MB at the peak.
 
 ## What's proved
 - **No unit appears or vanishes.** For every lot, the units held, withdrawn and discarded add up to the units received. Its withdrawn units are exactly those still out on receipts, and a key's counts are the sums of its lots'. A lot keeps the key, data, arrival and expiry that it was added with.
@@ -91,4 +94,4 @@ The rest is only tested, mostly against a model that moves one unit at a time:
 - the order of a receipt's lines, of the portions that are reported, and of `keys`
 - the defaults for a need's options, and that a new bag is empty
 - other types of key, data and time, for which indexes and sums are checked at run time
-- that a call's time doesn't grow with the bag's history (test/growth.stet and test/large.stet)
+- the costs above (test/growth.stet and test/large.stet)

@@ -371,3 +371,15 @@ test "a day's orders for one key can be withdrawn together" {
   lines = pantry.withdraw_all(orders, now: 0).lines
   expect lines.size == orders.size and lines.all(line => Int(line.lot) == line.need)
 }
+
+test "a refusal names the largest lot, even one that an earlier need passed over" {
+  var pantry = Pantry.new()
+  pantry.add("yarn", 1, "small", arrived: 1)
+  pantry.add("yarn", 2, "big", arrived: 2)
+  matched = Need<Text> { key: "yarn", quantity: 2, single_lot: true }
+  expect pantry.withdraw_all([matched, matched], now: 2) fails :no_lot_large_enough(Shortage {
+    need: 1,
+    available: 1,
+    ..,
+  })
+}

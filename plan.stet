@@ -7,7 +7,7 @@ import ./ledger { is_from_usable_lot }
 import ./lot { Lot, LotId, Units }
 import ./receipt { Line, outstanding_from }
 import ./refusal { Refusal, Shortage }
-import ./shelf { Order, Rank, Shelves, goes_before, is_among, rank }
+import ./shelf { Order, Rank, Shelves, goes_before, is_among, is_before_start, rank }
 
 // Which of a key's lots to use. A listed lot that's empty or expired is passed over.
 pub type Choice =
@@ -26,6 +26,14 @@ pub data Need<K: Owned> {
 
 // The units of each lot that are already promised to this withdrawal.
 type Reserved = Map<LotId, Units>
+
+// Needs of one kind go through the same lots in the same order, and can't use a lot that has fewer
+// units to spare than the least.
+data Kind<K: Owned> { key: K, order: Order, least: Int }
+
+fn kind_of<K: Copy + Owned>(need: Need<K>) -> Kind<K> {
+  Kind { key: need.key, order: need.order, least: if need.single_lot { need.quantity } else { 1 } }
+}
 
 // Returns the lines that would meet all the needs. Each need gets what the earlier ones have left.
 internal fn plan<K: Key + Copy + Owned, Data: Owned, Time: Plain + Key + Ordered>(
@@ -47,6 +55,9 @@ internal fn plan<K: Key + Copy + Owned, Data: Owned, Time: Plain + Key + Ordered
   claim if succeeds { are_in_order(result, needs, lots, now) }
 
   var lines = List<Line<K>>(), reserved: Reserved = Map()
+
+  // Each need carries on where the last of its kind stopped, so they don't step over the same lots.
+  var starts = Map<Kind<K>, Rank<Time>?>()
   for position, need in needs {
     // The needs so far are served in order, and just their units are reserved.
     invariant meets(lines, needs[..position])
@@ -57,8 +68,13 @@ internal fn plan<K: Key + Copy + Owned, Data: Owned, Time: Plain + Key + Ordered
         == stock(key, lots, Map(), now) - demand(key, needs[..position])
     }
 
+    invariant every kind: Kind<K> {
+      if starts.get(kind) is some(start) { is_spent_before(start, kind, lots, reserved, now) }
+    }
+
+    edit start = starts.get_or_insert(kind_of(need), none)
     proof is_blocked_unless_met(position, lines, needs, lots, reserved, now)
-    more = meet(need, position, lots, shelves, now, edit reserved)
+    more = meet(need, position, lots, shelves, now, edit reserved, edit start)
     proof stays_in_order(lines, more, position, needs, lots, reserved, now)
     lines.append(more)
   }
@@ -66,7 +82,8 @@ internal fn plan<K: Key + Copy + Owned, Data: Owned, Time: Plain + Key + Ordered
   lines
 }
 
-// Returns the lines for one need, and reserves their units.
+// Returns the lines for one need, and reserves their units. It reads its key's queue from `start`,
+// and moves that up to the last lot that it read.
 fn meet<K: Key + Copy + Owned, Data: Owned, Time: Plain + Key + Ordered>(
   need: Need<K>,
   position: Int,
@@ -74,8 +91,11 @@ fn meet<K: Key + Copy + Owned, Data: Owned, Time: Plain + Key + Ordered>(
   shelves: Shelves<K, Time>,
   now: Time,
   edit reserved: Reserved,
+  edit start: Rank<Time>?,
 ) -> List<Line<K>> fails Refusal<K> {
   proved require are_indexed(lots, shelves), is_covered(reserved, lots)
+  proved require is_spent_before(start, kind_of(need), lots, reserved, now)
+  claim if succeeds { is_spent_before(start, kind_of(need), lots, reserved, now) }
   claim if succeeds { result.sum(line => line.taken) == need.quantity }
   claim if succeeds {
     result.all(line => line.need == position and suits(line, need))
@@ -112,8 +132,10 @@ fn meet<K: Key + Copy + Owned, Data: Owned, Time: Plain + Key + Ordered>(
     }
   }
 
-  if need.choice is not :only(_) and shelves.queue(need.key, need.order) is some(queue) {
-    for entry in queue.iter() {
+  if need.choice is not :only(_)
+      and shelves.queue_from(need.key, need.order, start) is some(queue) {
+    for entry in queue {
+      invariant is_spent_before(start, kind_of(need), lots, reserved, now)
       invariant search.need == need and search.position == position
       invariant are_reserved(search.lines, old reserved, reserved, lots, now)
       invariant search.lines.all(line => is_in_turn(line, need, lots, reserved, now))
@@ -131,6 +153,7 @@ fn meet<K: Key + Copy + Owned, Data: Owned, Time: Plain + Key + Ordered>(
         if is_ahead(other, lot, need) { is_too_few(spare(other, reserved, now), need) }
       }
 
+      start = entry.key
       search.draw(lot, now, edit reserved)
     }
   }
@@ -143,7 +166,18 @@ fn meet<K: Key + Copy + Owned, Data: Owned, Time: Plain + Key + Ordered>(
 
     prove if is_plain(need) { stock(need.key, lots, reserved, now) == 0 }
     proof cannot_be_met(need, search.lines, old reserved, reserved, lots, now)
-    fail search.refusal()
+    shortage = Shortage {
+      need: position,
+      key: need.key,
+      wanted,
+      available: wanted - search.missing,
+    }
+
+    if not need.single_lot { fail :not_enough(shortage) }
+
+    // The search may have started after the largest lot.
+    available = largest_spare(need, lots, shelves, now, reserved)
+    fail :no_lot_large_enough(Shortage { ..shortage, available })
   }
 
   take search.lines
@@ -155,7 +189,6 @@ type Search<K: Key + Copy + Owned> {
   position: Int,
   lines: List<Line<K>> = [],
   missing: Units,
-  largest_spare: Units = 0,
 }
   claim @lines.sum(line => line.taken) + @missing == @need.quantity
   claim @lines.all(line => line.need == @position and suits(line, @need))
@@ -170,10 +203,7 @@ fn Search.draw<K: Key + Copy + Owned, Data: Owned, Time: Plain + Ordered>(
 ) {
   proved require allows(@need, lot.key, lot.id), (reserved.get(lot.id) else 0) <= lot.counts.held
 
-  if lot.is_expired(now) { return }
-  spare_units = lot.counts.held - (reserved.get(lot.id) else 0)
-  @largest_spare = max(@largest_spare, spare_units)
-  taken = min(@missing, spare_units)
+  taken = min(@missing, spare_units(lot, now, reserved))
   if taken == 0 or (@need.single_lot and taken < @missing) { return }
 
   @lines.push(Line.new(@position, lot.key, lot.id, taken))
@@ -181,8 +211,36 @@ fn Search.draw<K: Key + Copy + Owned, Data: Owned, Time: Plain + Ordered>(
   reserved.get_or_insert(lot.id, 0) += taken
 }
 
-fn Search.refusal(self) -> Refusal<K> {
-  available = if @need.single_lot { @largest_spare } else { @need.quantity - @missing }
-  shortage = Shortage { need: @position, key: @need.key, wanted: @need.quantity, available }
-  if @need.single_lot { :no_lot_large_enough(shortage) } else { :not_enough(shortage) }
+// The most that any one lot could still give to a need.
+fn largest_spare<K: Key + Copy + Owned, Data: Owned, Time: Plain + Key + Ordered>(
+  need: Need<K>,
+  lots: [Lot<K, Data, Time>],
+  shelves: Shelves<K, Time>,
+  now: Time,
+  reserved: Reserved,
+) -> Int {
+  proved require are_indexed(lots, shelves), is_covered(reserved, lots), is_well_formed(need, lots)
+
+  var largest = 0
+  if need.choice is :only(listed) {
+    for id in listed {
+      largest = max(largest, spare_units(lots[Int(id)], now, reserved))
+    }
+  } else if shelves.queue(need.key, need.order) is some(queue) {
+    for entry in queue.iter() {
+      invariant shelves.are_queued(_rest.entries(), need.key, need.order)
+
+      largest = max(largest, spare_units(lots[Int(entry.key.lot)], now, reserved))
+    }
+  }
+
+  largest
+}
+
+fn spare_units<K: Owned, Data: Owned, Time: Plain + Ordered>(
+  lot: Lot<K, Data, Time>,
+  now: Time,
+  reserved: Reserved,
+) -> Int {
+  if lot.is_expired(now) { 0 } else { lot.counts.held - (reserved.get(lot.id) else 0) }
 }

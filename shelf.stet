@@ -1,7 +1,7 @@
 // The index of each key's lots. It lists only those that hold units, so that a withdrawal's cost
 // doesn't grow with the bag's history.
 
-import sorted { Entry, SortedMap }
+import sorted { Entry, Iter, SortedMap }
 import ./lot { Lot, LotId }
 import ./receipt { Line }
 
@@ -63,6 +63,28 @@ internal fn Shelves.queue(self, key: K, order: Order) -> read Queue<Time>? {
     :oldest => shelf.by_arrival
     :earliest_expiry => shelf.by_expiry
   }
+}
+
+// A key's queue from a rank on, or all of it if there's no start.
+internal fn Shelves.queue_from(
+  self,
+  key: K,
+  order: Order,
+  start: Rank<Time>?,
+) -> Iter<Rank<Time>, ()>? {
+  from self
+  claim if result is some(rest) {
+    rest.is_valid() and not rest.is_reversed() and @are_queued(rest.entries(), key, order)
+  }
+
+  claim every at: Rank<Time> {
+    if @has(key, order, at) and not is_before_start(at, start) {
+      result is some(rest) and rest.entries().any(entry => entry.key == at)
+    }
+  }
+
+  all = (try @queue(key, order)).iter()
+  if start is some(first) { all.at_least(first) } else { all }
 }
 
 // Lists a lot if it holds units, and otherwise drops it. This has to follow each change to a lot.
@@ -183,6 +205,13 @@ internal spec fn Shelves.list_no_empty<K: Key + Copy + Owned, Time: Plain + Key 
       }
     }
   }
+}
+
+internal spec fn is_before_start<Time: Plain + Ordered>(
+  at: Rank<Time>,
+  start: Rank<Time>?,
+) -> Bool {
+  start is some(first) and at < first
 }
 
 // The dated lots are just those on the keys' shelves that have an expiry.

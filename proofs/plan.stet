@@ -227,6 +227,21 @@ spec fn has_tried<K: Key + Owned, Data: Owned, Time: Plain + Ordered>(
   }
 }
 
+// No lot before the start has enough to spare for a need of this kind.
+spec fn is_spent_before<K: Key + Owned, Data: Owned, Time: Plain + Ordered>(
+  start: Rank<Time>?,
+  kind: Kind<K>,
+  lots: [Lot<K, Data, Time>],
+  reserved: Reserved,
+  now: Time,
+) -> Bool {
+  every lot in lots {
+    if lot.key == kind.key and is_before_start(rank(lot, kind.order), start) {
+      spare(lot, reserved, now) < kind.least
+    }
+  }
+}
+
 // Every lot that the need could still draw on is among the entries.
 spec fn has_all_spare<K: Key + Owned, Data: Owned, Time: Plain + Key + Ordered>(
   entries: [sorted.Entry<Rank<Time>, ()>],
