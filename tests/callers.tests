@@ -1,6 +1,6 @@
 // Checks what a program that imports the package can put in a bag, and get from it.
 
-import lotbag { Bag, Excess, LotId, ReceiptId, Refusal, Shortage }
+import lotbag { Bag, Excess, LotId, Need, ReceiptId, Refusal, Shortage }
 
 test "a bag needs only its key's type, and then tells the time by Moments" {
   var parts = Bag<(Text, Int)>.new()
@@ -45,4 +45,18 @@ test "a refusal says what was wrong" {
   expect message(:unknown_receipt(ReceiptId(7))) == "there's no receipt 7"
   expect message(:exceeds_receipt(excess)) == "can't return 5: the receipt has 2 outstanding"
   expect message(:exceeds_lot(excess)) == "can't discard 5: the lot holds 2"
+}
+
+test "a refusal doesn't deny that there's a large lot, when it only can't be used" {
+  var bag = Bag<Text, (), Int>.new()
+  small = bag.add("ore", 3, (), arrived: 0)
+  bag.add("ore", 50, (), arrived: 0)
+  expect refusal_message(bag, [
+    Need { key: "ore", quantity: 5, single_lot: true, choice: :only([small]) },
+  ]) == "no single usable lot of ore has 5 left: the largest has 3"
+}
+
+fn refusal_message(bag: Bag<Text, (), Int>, needs: [Need<Text>]) -> Text {
+  _ = bag.preview(needs, now: 1) catch refusal { return message(refusal) }
+  "not refused"
 }
