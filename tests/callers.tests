@@ -47,13 +47,23 @@ test "a refusal says what was wrong" {
   expect message(:exceeds_lot(excess)) == "can't discard 5: the lot holds 2"
 }
 
+// Why a need can't have a lot that holds enough.
+type Obstacle = unlisted | expired | wanted_earlier
+
 test "a refusal doesn't deny that there's a large lot, when it only can't be used" {
+  obstacle = each(Obstacle.all)
   var bag = Bag<Text, (), Int>.new()
-  small = bag.add("ore", 3, (), arrived: 0)
-  bag.add("ore", 50, (), arrived: 0)
-  expect refusal_message(bag, [
-    Need { key: "ore", quantity: 5, single_lot: true, choice: :only([small]) },
-  ]) == "no single usable lot of ore has 5 left: the largest has 3"
+  small = bag.add("ore", 3, (), arrived: 1)
+  bag.add("ore", 50, (), arrived: 0, expires: if obstacle == :expired { 1 } else { 2 })
+
+  matched = Need<Text> { key: "ore", quantity: 5, single_lot: true }
+  needs: List<Need<Text>> = match obstacle {
+    :unlisted => [Need { ..matched, choice: :only([small]) }]
+    :expired => [matched]
+    :wanted_earlier => [Need { key: "ore", quantity: 49 }, matched]
+  }
+
+  expect refusal_message(bag, needs) == "no single usable lot of ore has 5 left: the largest has 3"
 }
 
 fn refusal_message(bag: Bag<Text, (), Int>, needs: [Need<Text>]) -> Text {
