@@ -12,7 +12,7 @@ test "the bakery's week" {
     2027-03-04, bread:
       15 flour from Windmill
       2 flour from Old Mill
-    No birthday cake: no single lot of flour has 5: the largest has 2
+    No birthday cake: no single usable lot of flour has 5 left: the largest has 2
     Discarded 6 from Brook Farm
     Brook Farm recalls its eggs, which went to:
       wedding cake, on 2027-03-03: 8 taken, 2 returned

@@ -39,7 +39,8 @@ test "a refusal says what was wrong" {
   expect message(:too_many_units("ore"))
     == "the units received of ore would no longer fit in an Int"
   expect message(:not_enough(shortage)) == "not enough ore: 5 wanted, 2 available"
-  expect message(:no_lot_large_enough(shortage)) == "no single lot of ore has 5: the largest has 2"
+  expect message(:no_lot_large_enough(shortage))
+    == "no single usable lot of ore has 5 left: the largest has 2"
   expect message(:unknown_lot(LotId(7))) == "there's no lot 7"
   expect message(:lot_of_another_key(LotId(7))) == "lot 7 is under another key"
   expect message(:unknown_receipt(ReceiptId(7))) == "there's no receipt 7"
