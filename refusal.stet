@@ -32,7 +32,8 @@ Refusal<K: Owned + Shown> is Shown {
       :too_many_units(key) => "the units received of {key} would no longer fit in an Int"
       :not_enough(short) =>
         "not enough {short.key}: {short.wanted} wanted, {short.available} available"
-      :no_lot_large_enough(short) => "no single usable lot of {short.key} has {short.wanted} left: the largest has {short.available}"
+      :no_lot_large_enough(Shortage { key, wanted, available, .. }) =>
+        "no single usable lot of {key} has {wanted} left: the largest has {available}"
       :unknown_lot(id) => "there's no lot {id}"
       :lot_of_another_key(id) => "lot {id} is under another key"
       :unknown_receipt(id) => "there's no receipt {id}"

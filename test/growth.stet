@@ -136,7 +136,7 @@ fn calls_ignore_clutter() -> Bool {
 // How the needs of one withdrawal differ from each other.
 type Mix = alike | two_keys | two_orders | three_sizes | some_single | preferring | only
 
-// The nth need, which uses up one lot's worth.
+// The nth need of a withdrawal. `lot` is the one that's added for it.
 fn need_of(mix: Mix, n: Int, order: Order, single_lot: Bool, lot: LotId) -> Need<Int> {
   need = Need<Int> { key: ore, quantity: 2, order, single_lot }
   match mix {
