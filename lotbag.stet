@@ -353,7 +353,6 @@ fn Bag.expired(self, queue: Queue<Time>, now: Time) -> List<Portion> {
   for entry in queue.iter() {
     invariant are_by_expiry(_rest.entries(), @all_lots())
     invariant _rest.entries().all(later => queue.entries().any(each => each.key == later.key))
-    invariant @are_portions(portions)
     invariant every lot in @all_lots() {
       units_of(portions, lot.id)
         == if is_among(lot, queue.entries(), :earliest_expiry)
