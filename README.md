@@ -94,4 +94,4 @@ The rest is only tested, mostly against a model that moves one unit at a time:
 - the order of a receipt's lines, of the portions that are reported, and of `keys`
 - the defaults for a need's options, and that a new bag is empty
 - other types of key, data and time, for which indexes and sums are checked at run time
-- the costs above (test/growth.stet and test/large.stet)
+- that a call isn't slowed by empty keys and lots, or by other receipts (test/growth.stet and test/large.stet)
