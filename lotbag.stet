@@ -2,6 +2,8 @@
 
 pub module
 
+import json { Json }
+import ./books as book_types { books_of, write_books }
 import ./ledger { Ledger, are_totals, are_withdrawn, is_from_usable_lot }
 import ./lot as lot_types { expired_units, portions_add_up_by_lot, units_of }
 import ./plan as plan_types { are_in_order, are_in_stock, is_blocked, is_well_formed, meets, plan }
@@ -456,6 +458,14 @@ pub fn Bag.destinations(self, id: LotId) -> List<Destination<Time>>? {
   claim if result is some(destinations) { destinations == destinations_in(@all_receipts(), id) }
 
   @ledger.destinations(id)
+}
+
+// Returns the bag as JSON text, for the caller to store. It can only fail if a key or a lot's data
+// is of a type that contains itself, and is nested too deeply to be read back.
+pub fn Bag.save<K: Key + Copy + Owned + Json, Data: Owned + Json, Time: Plain + Key + Ordered + Json>(
+  self,
+) -> Text fails TooDeep {
+  write_books(books_of(@ledger.lots, @ledger.receipts))
 }
 
 // There's one more receipt, with this time and note, and the others are as they were.

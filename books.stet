@@ -1,0 +1,96 @@
+// A bag's books, as they're saved: its lots and its receipts, with none of its indexes. These
+// records are the saved form, so a change to their fields needs a new version.
+
+import format
+import json { Json }
+import ./lot { Lot }
+import ./receipt { Line, Receipt }
+
+const current_version = 1
+
+internal data Books<K, Data, Time> {
+  version: Int,
+  lots: List<SavedLot<K, Data, Time>>,
+  receipts: List<SavedReceipt<Time>>,
+}
+
+Books<K: Json, Data: Json, Time: Json> is Json
+
+internal data SavedLot<K, Data, Time> {
+  id: Int,
+  key: Required<K>,
+  data: Required<Data>,
+  arrived: Time,
+  expires: Time?,
+  received: Int,
+  held: Int,
+  withdrawn: Int,
+  discarded: Int,
+}
+
+internal data SavedReceipt<Time> { id: Int, at: Time, note: Text, lines: List<SavedLine> }
+
+internal data SavedLine { need: Int, lot: Int, taken: Int, returned: Int }
+
+// A member that's always there. Without this, a key or data that's none would be left out.
+internal type Required<T> = distinct T
+
+Required<T: Json> is Json
+
+// A borrow that's written as the value itself, so that saving needn't be able to copy a lot's data.
+internal data Lent<T> { value: read T }
+
+Lent<T: Json> is Json {
+  // These pass on what the compiler knows of T, so that it refuses to save what json would refuse.
+  carries = T.unlined
+  flaw = T.flaw
+  null = T.null
+
+  fn features() -> format.Features { format.features_of<T, json.Format> }
+
+  fn put_to(self, edit out: json.Out, depth: format.Levels) { Json.put_to(@value, edit out, depth) }
+
+  // It's only ever written.
+  fn get_from<I: format.Reader of json.In>(edit _input: I, _: format.Levels) -> Lent<T>? { none }
+}
+
+internal fn books_of<K: Copy + Owned, Data: Owned, Time: Plain + Ordered>(
+  lots: [Lot<K, Data, Time>],
+  receipts: [Receipt<K, Time>],
+) -> Books<K, Lent<Data>, Time> {
+  Books {
+    version: current_version,
+    lots: lots.map(lot => saved_lot(lot)),
+    receipts: receipts.map(receipt => saved_receipt(receipt)),
+  }
+}
+
+fn saved_lot<K: Copy + Owned, Data: Owned, Time: Plain + Ordered>(
+  lot: Lot<K, Data, Time>,
+) -> SavedLot<K, Lent<Data>, Time> {
+  SavedLot {
+    id: Int(lot.id),
+    key: Required(lot.key),
+    data: Required(Lent { value: lot.data }),
+    arrived: lot.arrived,
+    expires: lot.expires,
+    received: lot.counts.received,
+    held: lot.counts.held,
+    withdrawn: lot.counts.withdrawn,
+    discarded: lot.counts.discarded,
+  }
+}
+
+fn saved_receipt<K: Owned, Time: Plain>(receipt: Receipt<K, Time>) -> SavedReceipt<Time> {
+  lines = receipt.lines.map(line => saved_line(line))
+  SavedReceipt { id: Int(receipt.id), at: receipt.at, note: receipt.note, lines }
+}
+
+fn saved_line<K: Owned>(line: Line<K>) -> SavedLine {
+  SavedLine { need: line.need, lot: Int(line.lot), taken: line.taken, returned: line.returned }
+}
+
+internal fn write_books<K: Json, Data: Json, Time: Json>(books: Books<K, Lent<Data>, Time>) -> Text
+    fails TooDeep {
+  json.encode_deep(books)
+}
