@@ -3,13 +3,14 @@
 
 import format
 import json { Json }
+import ./load_refusal { LoadRefusal }
 import ./lot { Lot }
 import ./receipt { Line, Receipt }
 
 const current_version = 1
 
 internal data Books<K, Data, Time> {
-  version: Int,
+  version: Whole,
   lots: List<SavedLot<K, Data, Time>>,
   receipts: List<SavedReceipt<Time>>,
 }
@@ -17,20 +18,36 @@ internal data Books<K, Data, Time> {
 Books<K: Json, Data: Json, Time: Json> is Json
 
 internal data SavedLot<K, Data, Time> {
-  id: Int,
+  id: Whole,
   key: Required<K>,
   data: Required<Data>,
   arrived: Time,
   expires: Time?,
-  received: Int,
-  held: Int,
-  withdrawn: Int,
-  discarded: Int,
+  received: Whole,
+  held: Whole,
+  withdrawn: Whole,
+  discarded: Whole,
 }
 
-internal data SavedReceipt<Time> { id: Int, at: Time, note: Text, lines: List<SavedLine> }
+internal data SavedReceipt<Time> { id: Whole, at: Time, note: Text, lines: List<SavedLine> }
 
-internal data SavedLine { need: Int, lot: Int, taken: Int, returned: Int }
+internal data SavedLine { need: Whole, lot: Whole, taken: Whole, returned: Whole }
+
+// An Int that's only read from a number. A plain one is also read from a string, if it's large.
+internal type Whole = distinct Int
+
+Whole is Json {
+  fn put_to(self, edit out: json.Out, depth: format.Levels) {
+    Json.put_to(Int(self), edit out, depth)
+  }
+
+  fn get_from<I: format.Reader of json.In>(edit input: I, _: format.Levels) -> Whole? {
+    written = try input.own(own => json.get<json.RawJson>(edit own))
+    Whole(
+      try input.read_or_unfit(written.text().to_int(), "must be an integer that fits in an Int")
+    )
+  }
+}
 
 // A member that's always there. Without this, a key or data that's none would be left out.
 internal type Required<T> = distinct T
@@ -59,7 +76,7 @@ internal fn books_of<K: Copy + Owned, Data: Owned, Time: Plain + Ordered>(
   receipts: [Receipt<K, Time>],
 ) -> Books<K, Lent<Data>, Time> {
   Books {
-    version: current_version,
+    version: Whole(current_version),
     lots: lots.map(lot => saved_lot(lot)),
     receipts: receipts.map(receipt => saved_receipt(receipt)),
   }
@@ -69,28 +86,52 @@ fn saved_lot<K: Copy + Owned, Data: Owned, Time: Plain + Ordered>(
   lot: Lot<K, Data, Time>,
 ) -> SavedLot<K, Lent<Data>, Time> {
   SavedLot {
-    id: Int(lot.id),
+    id: Whole(Int(lot.id)),
     key: Required(lot.key),
     data: Required(Lent { value: lot.data }),
     arrived: lot.arrived,
     expires: lot.expires,
-    received: lot.counts.received,
-    held: lot.counts.held,
-    withdrawn: lot.counts.withdrawn,
-    discarded: lot.counts.discarded,
+    received: Whole(lot.counts.received),
+    held: Whole(lot.counts.held),
+    withdrawn: Whole(lot.counts.withdrawn),
+    discarded: Whole(lot.counts.discarded),
   }
 }
 
 fn saved_receipt<K: Owned, Time: Plain>(receipt: Receipt<K, Time>) -> SavedReceipt<Time> {
   lines = receipt.lines.map(line => saved_line(line))
-  SavedReceipt { id: Int(receipt.id), at: receipt.at, note: receipt.note, lines }
+  SavedReceipt { id: Whole(Int(receipt.id)), at: receipt.at, note: receipt.note, lines }
 }
 
 fn saved_line<K: Owned>(line: Line<K>) -> SavedLine {
-  SavedLine { need: line.need, lot: Int(line.lot), taken: line.taken, returned: line.returned }
+  SavedLine {
+    need: Whole(line.need),
+    lot: Whole(Int(line.lot)),
+    taken: Whole(line.taken),
+    returned: Whole(line.returned),
+  }
 }
 
 internal fn write_books<K: Json, Data: Json, Time: Json>(books: Books<K, Lent<Data>, Time>) -> Text
     fails TooDeep {
   json.encode_deep(books)
 }
+
+// Refuses a text that's of another form or version. It doesn't look at what the books say.
+internal fn read_books<K: Json + Owned, Data: Json + Owned, Time: Json + Owned>(
+  text: [u8],
+) -> Books<K, Data, Time> fails LoadRefusal {
+  {
+    // The version is read by itself, since another one may have any form.
+    version = json.decode<Header>(text).version
+    if version.compare(json.Number.from_int(current_version)) != 0 {
+      fail LoadRefusal.unknown_version(version.source)
+    }
+
+    json.decode_strict<Books<K, Data, Time>>(text)
+  } catch json.Error(error) {
+    fail :malformed(error.public_message())
+  }
+}
+
+data Header is Json { version: json.Number }
