@@ -1,0 +1,100 @@
+// Checks the books that were read from a text. Their numbers may be any Ints, so a sum can't be
+// taken until it's known to fit.
+
+import ./books { Books, SavedLine, SavedLot, SavedReceipt }
+import ./load_refusal { LoadRefusal }
+
+// Fails with the first fault in the books, if they have one.
+internal fn audit<K: Key + Copy + Owned, Data, Time: Plain + Ordered>(books: Books<K, Data, Time>)
+    fails LoadRefusal {
+  check_lots(books.lots)
+  for at, receipt in books.receipts {
+    if Int(receipt.id) != at { fail :wrong_receipt_id(at) }
+    check_lines(at, receipt.lines, books.lots.size)
+    check_needs(at, receipt.lines, books.lots)
+    check_sources(at, receipt, books.lots)
+  }
+
+  check_withdrawn(books)
+}
+
+// Rules 3 and 4.
+fn check_lots<K: Key + Copy + Owned, Data, Time>(lots: [SavedLot<K, Data, Time>])
+    fails LoadRefusal {
+  var received_by_key = Map<K, Int>()
+  for at, lot in lots {
+    if Int(lot.id) != at { fail :bad_lot(at, :wrong_id) }
+    if lot.received < 0 or lot.held < 0 or lot.withdrawn < 0 or lot.discarded < 0 {
+      fail :bad_lot(at, :negative_count)
+    }
+
+    if lot.held > lot.received or lot.received - lot.held - lot.withdrawn != lot.discarded {
+      fail :bad_lot(at, :unbalanced_counts)
+    }
+
+    edit received = received_by_key.get_or_insert(lot.key.value, 0)
+    received = received.checked_add(Int(lot.received)) else fail :bad_lot(at, :too_many_units)
+  }
+}
+
+// Rule 5.
+fn check_lines(receipt: Int, lines: [SavedLine], lot_count: Int) fails LoadRefusal {
+  for at, line in lines {
+    if not 0 <= Int(line.lot) < lot_count { fail :bad_line(receipt, at, :unknown_lot) }
+    if line.taken < 1 { fail :bad_line(receipt, at, :nothing_taken) }
+    if not 0 <= line.returned <= line.taken { fail :bad_line(receipt, at, :returned_out_of_range) }
+  }
+}
+
+// Rule 6. A need's lines are together, so each is only compared with the one before it.
+fn check_needs<K: Key, Data, Time>(
+  receipt: Int,
+  lines: [SavedLine],
+  lots: [SavedLot<K, Data, Time>],
+) fails LoadRefusal {
+  for at, line in lines {
+    if line.need < 0 { fail :bad_line(receipt, at, :negative_need) }
+    before = lines.get(at - 1) else continue
+    if line.need < before.need { fail :bad_line(receipt, at, :need_out_of_order) }
+    if line.need == before.need and lots[Int(line.lot)].key != lots[Int(before.lot)].key {
+      fail :bad_line(receipt, at, :need_of_two_keys)
+    }
+  }
+}
+
+// Rule 7.
+fn check_sources<K, Data, Time: Plain + Ordered>(
+  position: Int,
+  receipt: SavedReceipt<Time>,
+  lots: [SavedLot<K, Data, Time>],
+) fails LoadRefusal {
+  var taken_by_lot = Map<Int, Int>()
+  for at, line in receipt.lines {
+    lot = lots[Int(line.lot)]
+    edit taken = taken_by_lot.get_or_insert(Int(line.lot), 0)
+    if Int(line.taken) > Int(lot.received) - taken {
+      fail :bad_line(position, at, :more_than_received)
+    }
+
+    taken += Int(line.taken)
+    if lot.expires is some(expiry) and expiry <= receipt.at {
+      fail :bad_line(position, at, :expired_lot)
+    }
+  }
+}
+
+// Rule 8.
+fn check_withdrawn<K, Data, Time>(books: Books<K, Data, Time>) fails LoadRefusal {
+  // What each lot has out on the receipts, or none once that's too much for an Int.
+  var outstanding = List<Int?>.filled(books.lots.size, 0)
+  for receipt in books.receipts {
+    for line in receipt.lines {
+      edit total = outstanding[Int(line.lot)]
+      total = total?.checked_add(Int(line.taken - line.returned))
+    }
+  }
+
+  for at, lot in books.lots {
+    if outstanding[at] != Int(lot.withdrawn) { fail :bad_lot(at, :withdrawn_misstated) }
+  }
+}
