@@ -4,8 +4,8 @@
 import format
 import json { Json }
 import ./load_refusal { LoadRefusal }
-import ./lot { Lot }
-import ./receipt { Line, Receipt }
+import ./lot { Counts, Lot, LotId }
+import ./receipt { Line, Receipt, ReceiptId }
 
 const current_version = 1
 
@@ -110,6 +110,38 @@ fn saved_line<K: Owned>(line: Line<K>) -> SavedLine {
     taken: Whole(line.taken),
     returned: Whole(line.returned),
   }
+}
+
+// The reverse of `books_of`, for books that have passed their audit.
+internal fn contents_of<K: Copy + Owned, Data: Owned, Time: Plain + Ordered>(
+  take books: Books<K, Data, Time>,
+) -> (List<Lot<K, Data, Time>>, List<Receipt<K, Time>>) {
+  var lots = List<Lot<K, Data, Time>>()
+  for saved in take books.lots { lots.push(restored_lot(saved)) }
+  receipts = books.receipts.map(saved => restored_receipt(saved, lots))
+  (lots, receipts)
+}
+
+fn restored_lot<K: Owned, Data: Owned, Time: Plain + Ordered>(
+  take saved: SavedLot<K, Data, Time>,
+) -> Lot<K, Data, Time> {
+  id = LotId(Int(saved.id))
+  counts = Counts.of(Int(saved.held), Int(saved.withdrawn), Int(saved.discarded))
+  Lot.new(id, take saved.key.value, counts, take saved.data.value, saved.arrived, saved.expires)
+}
+
+fn restored_receipt<K: Copy + Owned, Data: Owned, Time: Plain + Ordered>(
+  saved: SavedReceipt<Time>,
+  lots: [Lot<K, Data, Time>],
+) -> Receipt<K, Time> {
+  lines = saved.lines.map(line => restored_line(line, lots[Int(line.lot)].key))
+  Receipt { id: ReceiptId(Int(saved.id)), at: saved.at, note: saved.note, lines }
+}
+
+fn restored_line<K: Owned>(saved: SavedLine, take key: K) -> Line<K> {
+  var line = Line.new(Int(saved.need), key, LotId(Int(saved.lot)), Int(saved.taken))
+  line.give_back(Int(saved.returned))
+  line
 }
 
 internal fn write_books<K: Json, Data: Json, Time: Json>(books: Books<K, Lent<Data>, Time>) -> Text

@@ -57,6 +57,21 @@ internal fn Ledger.new() -> Ledger<K, Data, Time> {
   Ledger { lots: [], receipts: [], totals: Map(), lines_by_lot: [] }
 }
 
+// Makes a ledger of lots and receipts that already agree, and works out its indexes.
+internal fn Ledger.restore(
+  take lots: List<Lot<K, Data, Time>>,
+  take receipts: List<Receipt<K, Time>>,
+) -> Ledger<K, Data, Time> {
+  var totals = Map<K, Counts>()
+  for lot in lots {
+    totals.get_or_insert(lot.key, Counts.empty()).include(lot.counts)
+  }
+
+  var lines_by_lot = List<List<LineAddress>>.filled(lots.size, [])
+  for at in 0..receipts.size { index_receipt(edit lines_by_lot, receipts, ReceiptId(at)) }
+  Ledger { lots, receipts, totals, lines_by_lot }
+}
+
 internal fn Ledger.add(
   edit self,
   key: K,
@@ -68,7 +83,7 @@ internal fn Ledger.add(
   proved require (@totals.get(key) else Counts.empty()).received + units <= Int.max_value()
 
   id = LotId(@lots.size)
-  @lots.push(Lot.new(id, key, units, data, arrived, expires))
+  @lots.push(Lot.new(id, key, Counts.of(held: units), data, arrived, expires))
   @totals.get_or_insert(key, Counts.empty()).receive(units)
   @lines_by_lot.push([])
   id
@@ -99,7 +114,7 @@ internal fn Ledger.withdraw(
   }
 
   @receipts.push(Receipt { id, at: now, note, lines })
-  index_last_receipt(edit @lines_by_lot, @receipts, id)
+  index_receipt(edit @lines_by_lot, @receipts, id)
   id
 }
 
@@ -123,19 +138,20 @@ fn withdraw_line<K: Key + Copy + Owned, Data: Owned, Time: Plain + Ordered>(
   totals[line.key].withdraw(line.taken)
 }
 
-fn index_last_receipt<K: Owned, Time: Plain>(
+// Adds a receipt's lines to an index that has those of the receipts before it.
+fn index_receipt<K: Owned, Time: Plain>(
   edit lines_by_lot: List<List<LineAddress>>,
   receipts: [Receipt<K, Time>],
   id: ReceiptId,
 ) {
-  proved require 0 <= Int(id) == receipts.size - 1
+  proved require 0 <= Int(id) < receipts.size
   proved require receipts[Int(id)].lines.all(line => 0 <= Int(line.lot) < lines_by_lot.size)
   proved require every at, trail in lines_by_lot {
     is_trail(trail, LotId(at), receipts, Int(id), 0)
   }
 
   claim lines_by_lot.size == old lines_by_lot.size
-  claim every at, trail in lines_by_lot { is_trail(trail, LotId(at), receipts, receipts.size, 0) }
+  claim every at, trail in lines_by_lot { is_trail(trail, LotId(at), receipts, Int(id) + 1, 0) }
 
   for position, line in receipts[Int(id)].lines {
     invariant every at, trail in lines_by_lot {

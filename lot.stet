@@ -21,6 +21,18 @@ Counts is Equal
 
 internal fn Counts.empty() -> Counts { Counts {} }
 
+internal fn Counts.of(held: Units, withdrawn: Units = 0, discarded: Units = 0) -> Counts {
+  proved require held + withdrawn + discarded <= Int.max_value()
+
+  Counts { received: held + withdrawn + discarded, held, withdrawn, discarded }
+}
+
+internal fn Counts.include(edit self, more: Counts) {
+  proved require @received + more.received <= Int.max_value()
+
+  self = Counts.of(@held + more.held, @withdrawn + more.withdrawn, @discarded + more.discarded)
+}
+
 internal fn Counts.receive(edit self, units: Units) {
   proved require @received + units <= Int.max_value()
 
@@ -70,12 +82,12 @@ pub type Lot<K: Owned, Data: Owned, Time: Plain + Ordered> {
 internal fn Lot.new(
   id: LotId,
   take key: K,
-  units: Units,
+  counts: Counts,
   take data: Data,
   arrived: Time,
   expires: Time?,
 ) -> Lot<K, Data, Time> {
-  Lot { id, key, data, arrived, expires, counts: Counts { received: units, held: units } }
+  Lot { id, key, data, arrived, expires, counts }
 }
 
 // A lot is expired from the very time of its expiry.

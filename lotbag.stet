@@ -3,8 +3,10 @@
 pub module
 
 import json { Json }
-import ./books as book_types { books_of, write_books }
+import ./audit as audit_rules { audit }
+import ./books as book_types { Books, books_of, contents_of, read_books, write_books }
 import ./ledger { Ledger, are_totals, are_withdrawn, is_from_usable_lot }
+import ./load_refusal
 import ./lot as lot_types { expired_units, portions_add_up_by_lot, units_of }
 import ./plan as plan_types { are_in_order, are_in_stock, is_blocked, is_well_formed, meets, plan }
 import ./receipt as receipt_types {
@@ -28,6 +30,9 @@ pub type Destination<Time: Plain> = receipt_types.Destination<Time>
 pub type Refusal<K: Owned> = refusal_types.Refusal<K>
 pub type Shortage<K: Owned> = refusal_types.Shortage<K>
 pub type Excess = refusal_types.Excess
+pub type LoadRefusal = load_refusal.LoadRefusal
+pub type LotFault = load_refusal.LotFault
+pub type LineFault = load_refusal.LineFault
 
 // K is what things are counted by, and Data is whatever you keep about each lot. The bag has no
 // clock, so Time is whatever you tell the time by, such as a Moment, a time.Date or a game's turn.
@@ -466,6 +471,22 @@ pub fn Bag.save<K: Key + Copy + Owned + Json, Data: Owned + Json, Time: Plain + 
   self,
 ) -> Text fails TooDeep {
   write_books(books_of(@ledger.lots, @ledger.receipts))
+}
+
+// Makes a bag from a save, or from any text of that form whose books are in order.
+pub fn Bag.load<K: Key + Copy + Owned + Json, Data: Owned + Json, Time: Plain + Key + Ordered + Json>(
+  text: [u8],
+) -> Bag<K, Data, Time> fails LoadRefusal {
+  Bag.restore(read_books<K, Data, Time>(text))
+}
+
+fn Bag.restore(take books: Books<K, Data, Time>) -> Bag<K, Data, Time> fails LoadRefusal {
+  audit(books)
+  (lots, receipts) = contents_of(books)
+  ledger = Ledger.restore(lots, receipts)
+  var shelves = Shelves<K, Time>.new()
+  for lot in ledger.lots { shelves.refile(lot) }
+  Bag { ledger, shelves }
 }
 
 // There's one more receipt, with this time and note, and the others are as they were.

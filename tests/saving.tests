@@ -49,8 +49,10 @@ Deed is Shown, FromText {
   fn read(text: Str) -> Deed? { Deed { number: text } }
 }
 
-test "data needn't be copyable to be saved" {
-  expect save_of_one(0, Deed { number: "A7" }, 1).contains(`"data":"A7",`)
+test "data needn't be copyable to be saved and loaded" {
+  text = save_of_one(0, Deed { number: "A7" }, 1)
+  expect text.contains(`"data":"A7",`)
+  expect Bag<Int, Deed, Int>.load(text).all_lots()[0].data.number == "A7"
 }
 
 data Crate is Json { inside: List<Crate> }
