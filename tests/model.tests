@@ -1,10 +1,13 @@
 // Compares the bag, as its users see it, with a slow model that moves one unit at a time.
 
+import json { Json }
 import lotbag { Bag, Choice, Excess, LotId, Need, Order, Portion, ReceiptId, Refusal, Shortage }
 import random
+import ./opening_stock { random_stock }
 
 // With so few values, steps often meet the same key and lot, and times often tie.
 type Item = nut | bolt
+Item is Json
 type Amount = Int where -1 <= it <= 6
 type Day = Int where 0 <= it <= 5
 type Pick = Int where -1 <= it <= 7  // Counts back from the newest lot or receipt, and may miss.
@@ -209,12 +212,10 @@ fn expect_same_lots(bag: Parts, model: Model) {
   expect bag.keys() == keys
 }
 
-fn expect_same_receipts(bag: Parts, model: Model) {
+fn issued_by(bag: Parts) -> List<Issued> {
   var issued = List<Issued>()
   for receipt in bag.all_receipts() {
-    expect receipt.note == note_of(Int(receipt.id))
     for line in receipt.lines {
-      expect line.taken > 0 and line.key == model.lots[Int(line.lot)].item
       for n in 0..line.taken {
         is_back = n >= line.outstanding()
         issued.push(Issued {
@@ -227,7 +228,18 @@ fn expect_same_receipts(bag: Parts, model: Model) {
     }
   }
 
-  expect issued == model.issued
+  issued
+}
+
+fn expect_same_receipts(bag: Parts, model: Model) {
+  for receipt in bag.all_receipts() {
+    expect receipt.note == note_of(Int(receipt.id))
+    for line in receipt.lines {
+      expect line.taken > 0 and line.key == model.lots[Int(line.lot)].item
+    }
+  }
+
+  expect issued_by(bag) == model.issued
   expect bag.all_receipts().map(receipt => receipt.at) == model.receipt_days
 }
 
@@ -256,10 +268,45 @@ fn refusal_of(call: fn() fails Refusal<Item>) -> Refusal<Item>? {
   none
 }
 
-// Takes the steps in both, and returns the model that they end with.
-fn compare(steps: [Step]) -> Model {
+// The model of a bag's lots and receipts.
+fn Model.of(bag: Parts) -> Model {
+  lots = bag.all_lots().map(lot => Delivery {
+    item: lot.key,
+    arrived: lot.arrived,
+    expires: lot.expires,
+    held: lot.counts.held,
+    discarded: lot.counts.discarded,
+  })
+
+  Model {
+    lots,
+    issued: issued_by(bag),
+    receipt_days: bag.all_receipts().map(receipt => receipt.at),
+  }
+}
+
+// Saves the bag and loads it again. This also compares what the model leaves open, which is how
+// units are grouped into lines, and the order of the expired portions.
+fn reloaded(bag: Parts) -> Parts {
+  loaded = Parts.load(bag.save())
+  expect loaded.all_receipts() == bag.all_receipts()
+
+  var emptied = copy bag, emptied_loaded = copy loaded
+  expect emptied_loaded.discard_expired(5) == emptied.discard_expired(5)
+  loaded
+}
+
+// Takes the steps in both, and returns the model that they end with. They start empty, unless
+// there's a save to start from.
+fn compare(steps: [Step], save: Text? = none, reloads: Bool = false) -> Model {
   var bag = Parts.new(), model = Model {}
+  if save is some(text) {
+    bag = Parts.load(text)
+    model = Model.of(bag)
+  }
+
   for step in steps {
+    if reloads { bag = reloaded(bag) }
     var next = copy model
     expected = refusal_of(() => next.apply(step))
     var portions = List<Portion>()
@@ -338,4 +385,21 @@ test "the bag agrees with the model over long runs" {
   var rng = random.new(each(0..40))
   model = compare(List.filled_by(150, _ => random_step(edit rng)))
   expect model.issued.count(unit => unit.is_back) > 0 and model.receipt_days.size > 5
+}
+
+test "the bag agrees with the model, though it's saved and loaded before every step" (
+  steps: List<Step>,
+) {
+  _ = compare(steps, reloads: true)
+}
+
+test "the bag agrees with the model over long runs of saving and loading" {
+  var rng = random.new(each(0..20))
+  _ = compare(List.filled_by(100, _ => random_step(edit rng)), reloads: true)
+}
+
+test "a bag that another program wrote agrees with the model from then on" {
+  var rng = random.new(each(0..200))
+  save = json.encode(random_stock(edit rng))
+  _ = compare(List.filled_by(20, _ => random_step(edit rng)), save, reloads: each(false, true))
 }
