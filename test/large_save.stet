@@ -1,0 +1,67 @@
+// Saves and loads large bags of several shapes, and loads texts that are large in other ways. Each
+// has 10 seconds, where work that grew with the square of the text would take minutes.
+
+import lotbag { Bag, Need }
+
+const size = 200_000
+
+type Stock = Bag<Text, Text, Int>
+
+type Shape = small_receipts | one_need | many_keys | one_lot
+
+fn stock_of(shape: Shape) -> Stock {
+  var bag = Stock.new()
+  for n in 0..size {
+    key: Text = if shape == :many_keys { "part {n}" } else { "ore" }
+    match shape {
+      :one_lot => if n == 0 { bag.add(key, 3 * size, "", arrived: 0) }
+      else => bag.add(key, 3, "", arrived: size - n, expires: 1 + n)
+    }
+  }
+
+  match shape {
+    :small_receipts => for _ in 0..size { bag.withdraw("ore", 1, now: 0) }
+    :one_need => bag.give_back(bag.withdraw("ore", 3 * size, now: 0).id, "ore", 2 * size)
+    :many_keys => bag.withdraw_all(bag.keys().map(key => Need { key, quantity: 1 }), now: 0)
+    :one_lot => bag.withdraw_all(List.filled(size, Need<Text> { key: "ore", quantity: 1 }), now: 0)
+  }
+
+  bag
+}
+
+fn timed<T, E>(what: Str, work: fn() -> T fails E) -> T fails E {
+  start = Clock.monotonic()
+  answer = work()
+  time = Clock.monotonic() - start
+  Console.print("{what}: {time.ms()} ms")
+  if time > 10s { panic("too slow: {what}") }
+  answer
+}
+
+fn check(holds: Bool, what: Str) {
+  if not holds { panic("wrong: {what}") }
+}
+
+fn rule_broken_by(text: Str) -> Int? {
+  _ = Stock.load(text) catch refusal { return refusal.rule() }
+  none
+}
+
+fn check_refused(what: Str, text: Str, rule: Int) {
+  check(timed("refuse {what}", () => rule_broken_by(text)) == rule, "the rule for {what}")
+}
+
+fn main() {
+  for shape in Shape.all {
+    bag = stock_of(shape)
+    loaded = timed("save and load {shape.name}", () => Stock.load(bag.save()))
+    check(loaded.keys().sum(key => loaded.available(key, 0)) == 2 * size, "what's available")
+    check(loaded.save() == bag.save(), "the second save")
+  }
+
+  digits = "9".repeat(10_000_000)
+  check_refused("a long version", `{"version":` + digits + "\}", 2)
+  check_refused("a long id", `{"version":1,"lots":[{"id":` + digits + "\}]\}", 1)
+  deep = "[".repeat(5_000_000) + "]".repeat(5_000_000)
+  check_refused("deep lists", `{"version":1,"lots":[{"id":` + deep + "\}]\}", 1)
+}
