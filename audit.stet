@@ -1,12 +1,18 @@
 // Checks the books that were read from a text. Their numbers may be any Ints, so a sum can't be
 // taken until it's known to fit.
 
-import ./books { Books, SavedLine, SavedLot, SavedReceipt }
+import ./books {
+  Books, SavedLine, SavedLot, SavedReceipt, are_accounted_for, are_sound, are_sound_lines,
+  are_sound_lots, are_sound_needs, are_sound_sources, is_balanced, received_under,
+  shown_outstanding, shown_taken,
+}
 import ./load_refusal { LoadRefusal }
 
 // Fails with the first fault in the books, if they have one.
 internal fn audit<K: Key + Copy + Owned, Data, Time: Plain + Ordered>(books: Books<K, Data, Time>)
     fails LoadRefusal {
+  claim succeeds == are_sound(books)
+
   check_lots(books.lots)
   for at, receipt in books.receipts {
     if Int(receipt.id) != at { fail :wrong_receipt_id(at) }
@@ -21,8 +27,14 @@ internal fn audit<K: Key + Copy + Owned, Data, Time: Plain + Ordered>(books: Boo
 // Rules 3 and 4.
 fn check_lots<K: Key + Copy + Owned, Data, Time>(lots: [SavedLot<K, Data, Time>])
     fails LoadRefusal {
+  claim succeeds == are_sound_lots(lots)
+
   var received_by_key = Map<K, Int>()
   for at, lot in lots {
+    invariant every key: K {
+      (received_by_key.get(key) else 0) == received_under(key, lots[..at])
+    }
+
     if Int(lot.id) != at { fail :bad_lot(at, :wrong_id) }
     if lot.received < 0 or lot.held < 0 or lot.withdrawn < 0 or lot.discarded < 0 {
       fail :bad_lot(at, :negative_count)
@@ -39,6 +51,8 @@ fn check_lots<K: Key + Copy + Owned, Data, Time>(lots: [SavedLot<K, Data, Time>]
 
 // Rule 5.
 fn check_lines(receipt: Int, lines: [SavedLine], lot_count: Int) fails LoadRefusal {
+  claim succeeds == are_sound_lines(lines, lot_count)
+
   for at, line in lines {
     if not 0 <= Int(line.lot) < lot_count { fail :bad_line(receipt, at, :unknown_lot) }
     if line.taken < 1 { fail :bad_line(receipt, at, :nothing_taken) }
@@ -52,7 +66,12 @@ fn check_needs<K: Key, Data, Time>(
   lines: [SavedLine],
   lots: [SavedLot<K, Data, Time>],
 ) fails LoadRefusal {
+  proved require are_sound_lines(lines, lots.size)
+  claim succeeds == are_sound_needs(lines, lots)
+
   for at, line in lines {
+    invariant are_sound_needs(lines[..at], lots)
+
     if line.need < 0 { fail :bad_line(receipt, at, :negative_need) }
     before = lines.get(at - 1) else continue
     if line.need < before.need { fail :bad_line(receipt, at, :need_out_of_order) }
@@ -68,8 +87,16 @@ fn check_sources<K, Data, Time: Plain + Ordered>(
   receipt: SavedReceipt<Time>,
   lots: [SavedLot<K, Data, Time>],
 ) fails LoadRefusal {
+  proved require are_sound_lines(receipt.lines, lots.size), lots.all(lot => lot.received >= 0)
+  claim succeeds == are_sound_sources(receipt, lots)
+
   var taken_by_lot = Map<Int, Int>()
   for at, line in receipt.lines {
+    invariant every id, lot in lots {
+      (taken_by_lot.get(id) else 0) == shown_taken(receipt.lines[..at], id)
+        and 0 <= shown_taken(receipt.lines[..at], id) <= Int(lot.received)
+    }
+
     lot = lots[Int(line.lot)]
     edit taken = taken_by_lot.get_or_insert(Int(line.lot), 0)
     if Int(line.taken) > Int(lot.received) - taken {
@@ -85,10 +112,27 @@ fn check_sources<K, Data, Time: Plain + Ordered>(
 
 // Rule 8.
 fn check_withdrawn<K, Data, Time>(books: Books<K, Data, Time>) fails LoadRefusal {
+  proved require books.receipts.all(receipt => are_sound_lines(receipt.lines, books.lots.size))
+  claim succeeds == are_accounted_for(books)
+
   // What each lot has out on the receipts, or none once that's too much for an Int.
   var outstanding = List<Int?>.filled(books.lots.size, 0)
-  for receipt in books.receipts {
-    for line in receipt.lines {
+  for done, receipt in books.receipts {
+    invariant outstanding.size == books.lots.size
+    invariant every id, total in outstanding {
+      is_total(total, books.receipts[..done].sum(each => shown_outstanding(each.lines, id)))
+    }
+
+    for at, line in receipt.lines {
+      invariant outstanding.size == books.lots.size
+      invariant every id, total in outstanding {
+        is_total(
+          total,
+          books.receipts[..done].sum(each => shown_outstanding(each.lines, id))
+            + shown_outstanding(receipt.lines[..at], id),
+        )
+      }
+
       edit total = outstanding[Int(line.lot)]
       total = total?.checked_add(Int(line.taken - line.returned))
     }
@@ -97,4 +141,8 @@ fn check_withdrawn<K, Data, Time>(books: Books<K, Data, Time>) fails LoadRefusal
   for at, lot in books.lots {
     if outstanding[at] != Int(lot.withdrawn) { fail :bad_lot(at, :withdrawn_misstated) }
   }
+}
+
+spec fn is_total(total: Int?, exact: Int) -> Bool {
+  if total is some(units) { units == exact } else { exact > Int.max_value() }
 }

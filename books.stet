@@ -1,6 +1,8 @@
 // A bag's books, as they're saved: its lots and its receipts, with none of its indexes. These
 // records are the saved form, so a change to their fields needs a new version.
 
+part proofs/books
+
 import format
 import json { Json }
 import ./load_refusal { LoadRefusal }

@@ -4,6 +4,7 @@
 
 must only panic explicitly
 
+import json { Json }
 import sorted
 import ./lotbag { Bag, Choice, LotId, Need, Order, Receipt, ReceiptId, Refusal }
 
@@ -25,8 +26,10 @@ pub type Call<K: Owned, Time: Plain> =
   | counts(K)
   | available(K, Time)
   | destinations(LotId)
+  | save
+  | load(List<u8>)
 
-fn make<K: Key + Copy + Owned, Time: Plain + Key + Ordered>(
+fn make<K: Key + Copy + Owned + Json, Time: Plain + Key + Ordered + Json>(
   edit bag: Bag<K, Text, Time>,
   call: Call<K, Time>,
 ) {
@@ -52,6 +55,8 @@ fn make<K: Key + Copy + Owned, Time: Plain + Key + Ordered>(
     :counts(key) => _ = bag.counts(key)
     :available(key, now) => _ = bag.available(key, now)
     :destinations(lot) => _ = bag.destinations(lot)
+    :save => _ = bag.save()
+    :load(text) => bag = Bag<K, Text, Time>.load(text)
   }
 }
 
