@@ -5,9 +5,10 @@ part proofs/books
 
 import format
 import json { Json }
+import ./ledger { are_consistent }
 import ./load_refusal { LoadRefusal }
 import ./lot { Counts, Lot, LotId }
-import ./receipt { Line, Receipt, ReceiptId }
+import ./receipt { Line, Receipt, ReceiptId, outstanding_from }
 
 const current_version = 1
 
@@ -115,32 +116,46 @@ fn saved_line<K: Owned>(line: Line<K>) -> SavedLine {
 }
 
 // The reverse of `books_of`, for books that have passed their audit.
-internal fn contents_of<K: Copy + Owned, Data: Owned, Time: Plain + Ordered>(
+internal fn contents_of<K: Key + Copy + Owned, Data: Owned, Time: Plain + Key + Ordered>(
   take books: Books<K, Data, Time>,
 ) -> (List<Lot<K, Data, Time>>, List<Receipt<K, Time>>) {
+  proved require are_sound(books)
+  claim show(old books, result.0, result.1) and are_consistent(result.0, result.1)
+  claim every at, lot in result.0 { identical(lot.data, (old books).lots[at].data.value) }
+
   var lots = List<Lot<K, Data, Time>>()
   for saved in take books.lots { lots.push(restored_lot(saved)) }
   receipts = books.receipts.map(saved => restored_receipt(saved, lots))
+  proof sums_agree(old books, lots, receipts)
   (lots, receipts)
 }
 
 fn restored_lot<K: Owned, Data: Owned, Time: Plain + Ordered>(
   take saved: SavedLot<K, Data, Time>,
 ) -> Lot<K, Data, Time> {
+  proved require is_balanced(saved)
+
   id = LotId(Int(saved.id))
   counts = Counts.of(Int(saved.held), Int(saved.withdrawn), Int(saved.discarded))
   Lot.new(id, take saved.key.value, counts, take saved.data.value, saved.arrived, saved.expires)
 }
 
-fn restored_receipt<K: Copy + Owned, Data: Owned, Time: Plain + Ordered>(
+fn restored_receipt<K: Key + Copy + Owned, Data: Owned, Time: Plain + Key + Ordered>(
   saved: SavedReceipt<Time>,
   lots: [Lot<K, Data, Time>],
 ) -> Receipt<K, Time> {
-  lines = saved.lines.map(line => restored_line(line, lots[Int(line.lot)].key))
+  proved require are_sound_lines(saved.lines, lots.size)
+  claim shows_receipt(saved, result)
+  claim result.lines.all(line => line.key == lots[Int(line.lot)].key)
+
+  var lines = List<Line<K>>()
+  for line in saved.lines { lines.push(restored_line(line, lots[Int(line.lot)].key)) }
   Receipt { id: ReceiptId(Int(saved.id)), at: saved.at, note: saved.note, lines }
 }
 
 fn restored_line<K: Owned>(saved: SavedLine, take key: K) -> Line<K> {
+  proved require 0 <= saved.returned <= saved.taken
+
   var line = Line.new(Int(saved.need), key, LotId(Int(saved.lot)), Int(saved.taken))
   line.give_back(Int(saved.returned))
   line

@@ -62,13 +62,25 @@ internal fn Ledger.restore(
   take lots: List<Lot<K, Data, Time>>,
   take receipts: List<Receipt<K, Time>>,
 ) -> Ledger<K, Data, Time> {
+  proved require are_consistent(lots, receipts)
+  claim identical(result.lots, old lots) and result.receipts == old receipts
+
   var totals = Map<K, Counts>()
-  for lot in lots {
+  for at, lot in lots {
+    invariant are_all_totals(totals, lots[..at])
+    invariant every key: K { totals.has(key) == lots[..at].any(each => each.key == key) }
+
     totals.get_or_insert(lot.key, Counts.empty()).include(lot.counts)
   }
 
   var lines_by_lot = List<List<LineAddress>>.filled(lots.size, [])
-  for at in 0..receipts.size { index_receipt(edit lines_by_lot, receipts, ReceiptId(at)) }
+  for id in 0..receipts.size {
+    invariant lines_by_lot.size == lots.size
+    invariant every at, trail in lines_by_lot { is_trail(trail, LotId(at), receipts, id, 0) }
+
+    index_receipt(edit lines_by_lot, receipts, ReceiptId(id))
+  }
+
   Ledger { lots, receipts, totals, lines_by_lot }
 }
 
@@ -199,6 +211,24 @@ internal fn Ledger.destinations(self, id: LotId) -> List<Destination<Time>>? {
 
   proof trail_matches_search(destinations, addresses, id, @receipts, @receipts.size, 0)
   destinations
+}
+
+// The lots and the receipts keep those of a ledger's rules that aren't about its indexes.
+internal spec fn are_consistent<K: Key + Owned, Data: Owned, Time: Plain + Ordered>(
+  lots: [Lot<K, Data, Time>],
+  receipts: [Receipt<K, Time>],
+) -> Bool {
+  (every at, lot in lots {
+    Int(lot.id) == at
+      and lot.counts.withdrawn == receipts.sum(receipt => outstanding_from(receipt.lines, lot.id))
+  })
+    and (every at, receipt in receipts {
+      Int(receipt.id) == at
+        and receipt.lines.all(line => is_from_usable_lot(line, lots, receipt.at))
+    })
+    and every key: K {
+      lots.sum(lot => if lot.key == key { lot.counts.received } else { 0 }) <= Int.max_value()
+    }
 }
 
 internal spec fn Ledger.has_outstanding(self, id: ReceiptId, position: Int, units: Int) -> Bool {

@@ -4,7 +4,9 @@ pub module
 
 import json { Json }
 import ./audit as audit_rules { audit }
-import ./books as book_types { Books, books_of, contents_of, read_books, write_books }
+import ./books as book_types {
+  Books, are_sound, books_of, contents_of, read_books, show, write_books,
+}
 import ./ledger { Ledger, are_totals, are_withdrawn, is_from_usable_lot }
 import ./load_refusal
 import ./lot as lot_types { expired_units, portions_add_up_by_lot, units_of }
@@ -481,11 +483,25 @@ pub fn Bag.load<K: Key + Copy + Owned + Json, Data: Owned + Json, Time: Plain + 
 }
 
 fn Bag.restore(take books: Books<K, Data, Time>) -> Bag<K, Data, Time> fails LoadRefusal {
+  // Books are refused just when they break a rule, and otherwise the bag has just what they show.
+  claim succeeds == are_sound(old books)
+  claim if succeeds { show(old books, result.all_lots(), result.all_receipts()) }
+  claim if succeeds {
+    every at, lot in result.all_lots() { identical(lot.data, (old books).lots[at].data.value) }
+  }
+
   audit(books)
   (lots, receipts) = contents_of(books)
   ledger = Ledger.restore(lots, receipts)
   var shelves = Shelves<K, Time>.new()
-  for lot in ledger.lots { shelves.refile(lot) }
+  for at, lot in ledger.lots {
+    invariant shelves.list_only(ledger.lots[..at]) and shelves.list_all(ledger.lots[..at])
+    invariant shelves.list_no_empty(ledger.lots[..at], unfiled: [])
+    invariant shelves.list_dated(ledger.lots[..at])
+
+    shelves.refile(lot)
+  }
+
   Bag { ledger, shelves }
 }
 

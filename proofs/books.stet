@@ -82,3 +82,66 @@ internal spec fn are_accounted_for<K, Data, Time>(books: Books<K, Data, Time>) -
 internal spec fn shown_outstanding(lines: [SavedLine], lot: Int) -> Int {
   lines.sum(line => if Int(line.lot) == lot { Int(line.taken) - Int(line.returned) } else { 0 })
 }
+
+// The books have these lots and receipts, and no others. This leaves out the lots' data.
+internal spec fn show<K: Key + Owned, Saved, Data: Owned, Time: Plain + Key + Ordered>(
+  books: Books<K, Saved, Time>,
+  lots: [Lot<K, Data, Time>],
+  receipts: [Receipt<K, Time>],
+) -> Bool {
+  books.lots.size == lots.size
+    and (every at, lot in lots { shows_lot(books.lots[at], lot) })
+    and books.receipts.size == receipts.size
+    and every at, receipt in receipts { shows_receipt(books.receipts[at], receipt) }
+}
+
+spec fn shows_lot<K: Key + Owned, Saved, Data: Owned, Time: Plain + Key + Ordered>(
+  saved: SavedLot<K, Saved, Time>,
+  lot: Lot<K, Data, Time>,
+) -> Bool {
+  Int(saved.id) == Int(lot.id)
+    and saved.key.value == lot.key
+    and saved.arrived == lot.arrived
+    and saved.expires == lot.expires
+    and Int(saved.received) == lot.counts.received
+    and Int(saved.held) == lot.counts.held
+    and Int(saved.withdrawn) == lot.counts.withdrawn
+    and Int(saved.discarded) == lot.counts.discarded
+}
+
+spec fn shows_receipt<K: Owned, Time: Plain + Key>(
+  saved: SavedReceipt<Time>,
+  receipt: Receipt<K, Time>,
+) -> Bool {
+  Int(saved.id) == Int(receipt.id)
+    and saved.at == receipt.at
+    and saved.note == receipt.note
+    and shows_lines(saved.lines, receipt.lines)
+}
+
+spec fn shows_lines<K: Owned>(saved: [SavedLine], lines: [Line<K>]) -> Bool {
+  saved.size == lines.size and every at, line in lines {
+    Int(saved[at].need) == line.need
+      and Int(saved[at].lot) == Int(line.lot)
+      and Int(saved[at].taken) == line.taken
+      and Int(saved[at].returned) == line.returned
+  }
+}
+
+// Books and the lots and receipts that they show have the same sums.
+internal proof fn sums_agree<K: Key + Owned, Saved, Data: Owned, Time: Plain + Key + Ordered>(
+  books: Books<K, Saved, Time>,
+  lots: [Lot<K, Data, Time>],
+  receipts: [Receipt<K, Time>],
+) {
+  require show(books, lots, receipts)
+  claim every key: K {
+    received_under(key, books.lots)
+      == lots.sum(lot => if lot.key == key { lot.counts.received } else { 0 })
+  }
+
+  claim every lot in lots {
+    books.receipts.sum(saved => shown_outstanding(saved.lines, Int(lot.id)))
+      == receipts.sum(receipt => outstanding_from(receipt.lines, lot.id))
+  }
+}
