@@ -8,7 +8,7 @@ import json { Json }
 import ./ledger { are_consistent }
 import ./load_refusal { LoadRefusal }
 import ./lot { Counts, Lot, LotId }
-import ./receipt { Line, Receipt, ReceiptId, outstanding_from }
+import ./receipt { Line, Receipt, ReceiptId, outstanding_from, taken_from }
 
 const current_version = 1
 
@@ -74,15 +74,24 @@ Lent<T: Json> is Json {
   fn get_from<I: format.Reader of json.In>(edit _input: I, _: format.Levels) -> Lent<T>? { none }
 }
 
-internal fn books_of<K: Copy + Owned, Data: Owned, Time: Plain + Ordered>(
+internal fn books_of<K: Key + Copy + Owned, Data: Owned, Time: Plain + Key + Ordered>(
   lots: [Lot<K, Data, Time>],
   receipts: [Receipt<K, Time>],
 ) -> Books<K, Lent<Data>, Time> {
-  Books {
+  proved require are_consistent(lots, receipts)
+
+  // A bag's own books have all that it does, and always pass their audit.
+  claim show(result, lots, receipts) and are_sound(result)
+  claim every at, lot in lots { identical(result.lots[at].data.value.value, lot.data) }
+
+  books = Books {
     version: Whole(current_version),
     lots: lots.map(lot => saved_lot(lot)),
     receipts: receipts.map(receipt => saved_receipt(receipt)),
   }
+
+  proof sums_agree(books, lots, receipts)
+  books
 }
 
 fn saved_lot<K: Copy + Owned, Data: Owned, Time: Plain + Ordered>(

@@ -6,7 +6,7 @@ part proofs/ledger
 import ./lot { Counts, Lot, LotId, Portion, Units, units_of }
 import ./receipt {
   Destination, Line, Receipt, ReceiptId, Scope, destination_of, outstanding_from, outstanding_in,
-  destinations_in, destinations_on,
+  destinations_in, destinations_on, are_itemized, taken_from,
 }
 
 internal type Ledger<K: Key + Copy + Owned, Data: Owned, Time: Plain + Ordered> {
@@ -22,6 +22,10 @@ internal type Ledger<K: Key + Copy + Owned, Data: Owned, Time: Plain + Ordered> 
   claim every receipt in @receipts {
     every line in receipt.lines { is_from_usable_lot(line, @lots, receipt.at) }
   }
+
+  // No receipt is one that a save would be refused for.
+  claim every receipt in @receipts { are_itemized(receipt.lines) }
+  claim every receipt in @receipts { are_within_received(receipt.lines, @lots) }
 
   // The receipts account for every unit that's out of a lot.
   claim every lot in @lots {
@@ -49,6 +53,13 @@ internal spec fn is_from_usable_lot<K: Owned + Equal, Data: Owned, Time: Plain +
   0 <= Int(line.lot) < lots.size
     and lots[Int(line.lot)].key == line.key
     and (if lots[Int(line.lot)].expires is some(expiry) { now < expiry })
+}
+
+spec fn are_within_received<K: Owned, Data: Owned, Time: Plain + Ordered>(
+  lines: [Line<K>],
+  lots: [Lot<K, Data, Time>],
+) -> Bool {
+  every lot in lots { taken_from(lines, lot.id) <= lot.counts.received }
 }
 
 data LineAddress { receipt: ReceiptId, position: Int }
@@ -110,6 +121,7 @@ internal fn Ledger.withdraw(
 ) -> ReceiptId {
   proved require every line in lines { line.returned == 0 and is_from_usable_lot(line, @lots, now) }
   proved require every lot in @lots { outstanding_from(lines, lot.id) <= lot.counts.held }
+  proved require are_itemized(lines)
 
   claim Int(result) == old @receipts.size
   claim @receipts == old @receipts + [Receipt { id: result, at: now, note, lines: old lines }]
@@ -225,6 +237,8 @@ internal spec fn are_consistent<K: Key + Owned, Data: Owned, Time: Plain + Order
     and (every at, receipt in receipts {
       Int(receipt.id) == at
         and receipt.lines.all(line => is_from_usable_lot(line, lots, receipt.at))
+        and are_itemized(receipt.lines)
+        and are_within_received(receipt.lines, lots)
     })
     and every key: K {
       lots.sum(lot => if lot.key == key { lot.counts.received } else { 0 }) <= Int.max_value()

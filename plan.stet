@@ -5,7 +5,7 @@ part proofs/plan
 import sorted
 import ./ledger { is_from_usable_lot }
 import ./lot { Lot, LotId, Units }
-import ./receipt { Line, outstanding_from }
+import ./receipt { Line, are_itemized, outstanding_from }
 import ./refusal { Refusal, Shortage }
 import ./shelf { Order, Rank, Shelves, goes_before, is_among, is_before_start, rank }
 
@@ -43,7 +43,7 @@ internal fn plan<K: Key + Copy + Owned, Data: Owned, Time: Plain + Key + Ordered
   now: Time,
 ) -> List<Line<K>> fails Refusal<K> {
   proved require are_indexed(lots, shelves)
-  claim if succeeds { meets(result, needs) }
+  claim if succeeds { meets(result, needs) and are_itemized(result) }
   claim if succeeds { result.all(line => is_from_usable_lot(line, lots, now)) }
   claim if succeeds {
     lots.all(lot => outstanding_from(result, lot.id) <= lot.counts.held)
@@ -60,7 +60,7 @@ internal fn plan<K: Key + Copy + Owned, Data: Owned, Time: Plain + Key + Ordered
   var starts = Map<Kind<K>, Rank<Time>?>()
   for position, need in needs {
     // The needs so far are served in order, and just their units are reserved.
-    invariant meets(lines, needs[..position])
+    invariant meets(lines, needs[..position]) and are_itemized(lines)
     invariant are_in_order(lines, needs, lots, now)
     invariant are_reserved(lines, Map(), reserved, lots, now)
     invariant every key: K {

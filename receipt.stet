@@ -46,6 +46,21 @@ internal spec fn outstanding_from<K: Owned>(lines: [Line<K>], lot: LotId) -> Int
   lines.sum(line => if line.lot == lot { line.taken - line.returned } else { 0 })
 }
 
+// The units that these lines have taken from a lot, even if they've been returned since.
+internal spec fn taken_from<K: Owned>(lines: [Line<K>], lot: LotId) -> Int {
+  lines.sum(line => if line.lot == lot { line.taken } else { 0 })
+}
+
+// Each line took some units, and they go need by need, with one key for each need.
+internal spec fn are_itemized<K: Owned + Equal>(lines: [Line<K>]) -> Bool {
+  every at, line in lines {
+    line.taken > 0 and line.need >= 0 and every earlier in 0..at {
+      lines[earlier].need < line.need
+        or (lines[earlier].need == line.need and lines[earlier].key == line.key)
+    }
+  }
+}
+
 // The lines of a receipt that a return is for.
 internal type Scope<K: Owned> = of_key(K) | of_lot(LotId)
 

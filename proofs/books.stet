@@ -144,4 +144,10 @@ internal proof fn sums_agree<K: Key + Owned, Saved, Data: Owned, Time: Plain + K
     books.receipts.sum(saved => shown_outstanding(saved.lines, Int(lot.id)))
       == receipts.sum(receipt => outstanding_from(receipt.lines, lot.id))
   }
+
+  claim every at, receipt in receipts {
+    every lot in lots {
+      shown_taken(books.receipts[at].lines, Int(lot.id)) == taken_from(receipt.lines, lot.id)
+    }
+  }
 }
