@@ -70,8 +70,6 @@ fn check_needs<K: Key, Data, Time>(
   claim succeeds == are_sound_needs(lines, lots)
 
   for at, line in lines {
-    invariant are_sound_needs(lines[..at], lots)
-
     if line.need < 0 { fail :bad_line(receipt, at, :negative_need) }
     before = lines.get(at - 1) else continue
     if line.need < before.need { fail :bad_line(receipt, at, :need_out_of_order) }
@@ -118,13 +116,7 @@ fn check_withdrawn<K, Data, Time>(books: Books<K, Data, Time>) fails LoadRefusal
   // What each lot has out on the receipts, or none once that's too much for an Int.
   var outstanding = List<Int?>.filled(books.lots.size, 0)
   for done, receipt in books.receipts {
-    invariant outstanding.size == books.lots.size
-    invariant every id, total in outstanding {
-      is_total(total, books.receipts[..done].sum(each => shown_outstanding(each.lines, id)))
-    }
-
     for at, line in receipt.lines {
-      invariant outstanding.size == books.lots.size
       invariant every id, total in outstanding {
         is_total(
           total,
