@@ -15,7 +15,7 @@ internal fn audit<K: Key + Copy + Owned, Data, Time: Plain + Ordered>(books: Boo
 
   check_lots(books.lots)
   for at, receipt in books.receipts {
-    if Int(receipt.id) != at { fail :wrong_receipt_id(at) }
+    if receipt.id != at { fail :wrong_receipt_id(at) }
     check_lines(at, receipt.lines, books.lots.size)
     check_needs(at, receipt.lines, books.lots)
     check_sources(at, receipt, books.lots)
@@ -35,7 +35,7 @@ fn check_lots<K: Key + Copy + Owned, Data, Time>(lots: [SavedLot<K, Data, Time>]
       (received_by_key.get(key) else 0) == received_under(key, lots[..at])
     }
 
-    if Int(lot.id) != at { fail :bad_lot(at, :wrong_id) }
+    if lot.id != at { fail :bad_lot(at, :wrong_id) }
     if lot.received < 0 or lot.held < 0 or lot.withdrawn < 0 or lot.discarded < 0 {
       fail :bad_lot(at, :negative_count)
     }
@@ -44,8 +44,8 @@ fn check_lots<K: Key + Copy + Owned, Data, Time>(lots: [SavedLot<K, Data, Time>]
       fail :bad_lot(at, :unbalanced_counts)
     }
 
-    edit received = received_by_key.get_or_insert(lot.key.value, 0)
-    received = received.checked_add(Int(lot.received)) else fail :bad_lot(at, :too_many_units)
+    edit received = received_by_key.get_or_insert(lot.key, 0)
+    received = received.checked_add(lot.received) else fail :bad_lot(at, :too_many_units)
   }
 }
 
@@ -54,7 +54,7 @@ fn check_lines(receipt: Int, lines: [SavedLine], lot_count: Int) fails LoadRefus
   claim succeeds == are_sound_lines(lines, lot_count)
 
   for at, line in lines {
-    if not 0 <= Int(line.lot) < lot_count { fail :bad_line(receipt, at, :unknown_lot) }
+    if not 0 <= line.lot < lot_count { fail :bad_line(receipt, at, :unknown_lot) }
     if line.taken < 1 { fail :bad_line(receipt, at, :nothing_taken) }
     if not 0 <= line.returned <= line.taken { fail :bad_line(receipt, at, :returned_out_of_range) }
   }
@@ -73,7 +73,7 @@ fn check_needs<K: Key, Data, Time>(
     if line.need < 0 { fail :bad_line(receipt, at, :negative_need) }
     before = lines.get(at - 1) else continue
     if line.need < before.need { fail :bad_line(receipt, at, :need_out_of_order) }
-    if line.need == before.need and lots[Int(line.lot)].key != lots[Int(before.lot)].key {
+    if line.need == before.need and lots[line.lot].key != lots[before.lot].key {
       fail :bad_line(receipt, at, :need_of_two_keys)
     }
   }
@@ -92,16 +92,14 @@ fn check_sources<K, Data, Time: Plain + Ordered>(
   for at, line in receipt.lines {
     invariant every id, lot in lots {
       (taken_by_lot.get(id) else 0) == shown_taken(receipt.lines[..at], id)
-        and 0 <= shown_taken(receipt.lines[..at], id) <= Int(lot.received)
+        and 0 <= shown_taken(receipt.lines[..at], id) <= lot.received
     }
 
-    lot = lots[Int(line.lot)]
-    edit taken = taken_by_lot.get_or_insert(Int(line.lot), 0)
-    if Int(line.taken) > Int(lot.received) - taken {
-      fail :bad_line(position, at, :more_than_received)
-    }
+    lot = lots[line.lot]
+    edit taken = taken_by_lot.get_or_insert(line.lot, 0)
+    if line.taken > lot.received - taken { fail :bad_line(position, at, :more_than_received) }
 
-    taken += Int(line.taken)
+    taken += line.taken
     if lot.expires is some(expiry) and expiry <= receipt.at {
       fail :bad_line(position, at, :expired_lot)
     }
@@ -125,13 +123,13 @@ fn check_withdrawn<K, Data, Time>(books: Books<K, Data, Time>) fails LoadRefusal
         )
       }
 
-      edit total = outstanding[Int(line.lot)]
-      total = total?.checked_add(Int(line.taken - line.returned))
+      edit total = outstanding[line.lot]
+      total = total?.checked_add(line.taken - line.returned)
     }
   }
 
   for at, lot in books.lots {
-    if outstanding[at] != Int(lot.withdrawn) { fail :bad_lot(at, :withdrawn_misstated) }
+    if outstanding[at] != lot.withdrawn { fail :bad_lot(at, :withdrawn_misstated) }
   }
 }
 

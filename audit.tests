@@ -1,5 +1,3 @@
-import ./books { Required, Whole }
-
 const most = Int.max_value()
 
 // A lot's key, and its units received, held, withdrawn and discarded. Every lot expires on day 9.
@@ -10,30 +8,25 @@ type LineRow = (Int, Int, Int, Int)
 
 // Every receipt is of day 8.
 fn books_with(lots: [LotRow], receipts: [List<LineRow>] = []) -> Books<Char, (), Int> {
-  var made = Books<Char, (), Int> { version: 1, lots: [], receipts: [] }
+  var made = Books<Char, (), Int> { lots: [], receipts: [] }
   for id, (key, received, held, withdrawn, discarded) in lots {
     made.lots.push(SavedLot {
-      id: Whole(id),
-      key: Required(key),
-      data: Required(()),
+      id,
+      key,
+      data: (),
       arrived: 0,
       expires: 9,
-      received: Whole(received),
-      held: Whole(held),
-      withdrawn: Whole(withdrawn),
-      discarded: Whole(discarded),
+      received,
+      held,
+      withdrawn,
+      discarded,
     })
   }
 
   for id, rows in receipts {
-    lines = rows.map(((need, lot, taken, returned)) => SavedLine {
-      need: Whole(need),
-      lot: Whole(lot),
-      taken: Whole(taken),
-      returned: Whole(returned),
-    })
+    lines = rows.map(((need, lot, taken, returned)) => SavedLine { need, lot, taken, returned })
 
-    made.receipts.push(SavedReceipt { id: Whole(id), at: 8, note: "", lines })
+    made.receipts.push(SavedReceipt { id, at: 8, note: "", lines })
   }
 
   made
@@ -46,10 +39,10 @@ test "ids count up from 0" {
   var saved = books_with(stock, [[], []])
   audit(saved)
 
-  saved.receipts[1].id = Whole(each(0, 2, -1))
+  saved.receipts[1].id = each(0, 2, -1)
   expect audit(saved) fails :wrong_receipt_id(1)
 
-  saved.lots[2].id = Whole(each(1, 3))
+  saved.lots[2].id = each(1, 3)
   expect audit(saved) fails :bad_lot(2, :wrong_id)
 }
 

@@ -4,9 +4,8 @@ pub module
 
 import json { Json }
 import ./audit as audit_rules { audit }
-import ./books as book_types {
-  Books, are_sound, books_of, contents_of, read_books, show, write_books,
-}
+import ./books as book_types { Books, are_sound, books_of, contents_of, show }
+import ./form { read_books, write_books }
 import ./ledger { Ledger, are_totals, are_withdrawn, is_from_usable_lot }
 import ./load_refusal
 import ./lot as lot_types { expired_units, portions_add_up_by_lot, units_of }
@@ -487,7 +486,7 @@ fn Bag.restore(take books: Books<K, Data, Time>) -> Bag<K, Data, Time> fails Loa
   claim succeeds == are_sound(old books)
   claim if succeeds { show(old books, result.all_lots(), result.all_receipts()) }
   claim if succeeds {
-    every at, lot in result.all_lots() { identical(lot.data, (old books).lots[at].data.value) }
+    every at, lot in result.all_lots() { identical(lot.data, (old books).lots[at].data) }
   }
 
   audit(books)

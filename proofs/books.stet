@@ -8,7 +8,7 @@ internal spec fn are_sound<K: Key, Data, Time: Plain + Ordered>(
 ) -> Bool {
   are_sound_lots(books.lots)
     and (every at, receipt in books.receipts {
-      Int(receipt.id) == at
+      receipt.id == at
         and are_sound_lines(receipt.lines, books.lots.size)
         and are_sound_needs(receipt.lines, books.lots)
         and are_sound_sources(receipt, books.lots)
@@ -18,7 +18,7 @@ internal spec fn are_sound<K: Key, Data, Time: Plain + Ordered>(
 
 // Rules 3 and 4.
 internal spec fn are_sound_lots<K: Key, Data, Time>(lots: [SavedLot<K, Data, Time>]) -> Bool {
-  (every at, lot in lots { Int(lot.id) == at and is_balanced(lot) })
+  (every at, lot in lots { lot.id == at and is_balanced(lot) })
     and every key: K { received_under(key, lots) <= Int.max_value() }
 }
 
@@ -26,20 +26,20 @@ internal spec fn is_balanced<K, Data, Time>(lot: SavedLot<K, Data, Time>) -> Boo
   lot.held >= 0
     and lot.withdrawn >= 0
     and lot.discarded >= 0
-    and Int(lot.held) + Int(lot.withdrawn) + Int(lot.discarded) == Int(lot.received)
+    and lot.held + lot.withdrawn + lot.discarded == lot.received
 }
 
 internal spec fn received_under<K: Key, Data, Time>(
   key: K,
   lots: [SavedLot<K, Data, Time>],
 ) -> Int {
-  lots.sum(lot => if lot.key.value == key { Int(lot.received) } else { 0 })
+  lots.sum(lot => if lot.key == key { lot.received } else { 0 })
 }
 
 // Rule 5.
 internal spec fn are_sound_lines(lines: [SavedLine], lot_count: Int) -> Bool {
   every line in lines {
-    0 <= Int(line.lot) < lot_count and line.taken >= 1 and 0 <= line.returned <= line.taken
+    0 <= line.lot < lot_count and line.taken >= 1 and 0 <= line.returned <= line.taken
   }
 }
 
@@ -51,8 +51,7 @@ internal spec fn are_sound_needs<K: Key, Data, Time>(
   every at, line in lines {
     line.need >= 0 and every earlier in 0..at {
       lines[earlier].need < line.need
-        or (lines[earlier].need == line.need
-          and lots[Int(lines[earlier].lot)].key.value == lots[Int(line.lot)].key.value)
+        or (lines[earlier].need == line.need and lots[lines[earlier].lot].key == lots[line.lot].key)
     }
   }
 }
@@ -62,25 +61,25 @@ internal spec fn are_sound_sources<K, Data, Time: Plain + Ordered>(
   receipt: SavedReceipt<Time>,
   lots: [SavedLot<K, Data, Time>],
 ) -> Bool {
-  (every at, lot in lots { shown_taken(receipt.lines, at) <= Int(lot.received) })
+  (every at, lot in lots { shown_taken(receipt.lines, at) <= lot.received })
     and every line in receipt.lines {
-      if lots[Int(line.lot)].expires is some(expiry) { receipt.at < expiry }
+      if lots[line.lot].expires is some(expiry) { receipt.at < expiry }
     }
 }
 
 internal spec fn shown_taken(lines: [SavedLine], lot: Int) -> Int {
-  lines.sum(line => if Int(line.lot) == lot { Int(line.taken) } else { 0 })
+  lines.sum(line => if line.lot == lot { line.taken } else { 0 })
 }
 
 // Rule 8.
 internal spec fn are_accounted_for<K, Data, Time>(books: Books<K, Data, Time>) -> Bool {
   every at, lot in books.lots {
-    Int(lot.withdrawn) == books.receipts.sum(receipt => shown_outstanding(receipt.lines, at))
+    lot.withdrawn == books.receipts.sum(receipt => shown_outstanding(receipt.lines, at))
   }
 }
 
 internal spec fn shown_outstanding(lines: [SavedLine], lot: Int) -> Int {
-  lines.sum(line => if Int(line.lot) == lot { Int(line.taken) - Int(line.returned) } else { 0 })
+  lines.sum(line => if line.lot == lot { line.taken - line.returned } else { 0 })
 }
 
 // The books have these lots and receipts, and no others. This leaves out the lots' data.
@@ -99,21 +98,21 @@ spec fn shows_lot<K: Key + Owned, Saved, Data: Owned, Time: Plain + Key + Ordere
   saved: SavedLot<K, Saved, Time>,
   lot: Lot<K, Data, Time>,
 ) -> Bool {
-  Int(saved.id) == Int(lot.id)
-    and saved.key.value == lot.key
+  saved.id == Int(lot.id)
+    and saved.key == lot.key
     and saved.arrived == lot.arrived
     and saved.expires == lot.expires
-    and Int(saved.received) == lot.counts.received
-    and Int(saved.held) == lot.counts.held
-    and Int(saved.withdrawn) == lot.counts.withdrawn
-    and Int(saved.discarded) == lot.counts.discarded
+    and saved.received == lot.counts.received
+    and saved.held == lot.counts.held
+    and saved.withdrawn == lot.counts.withdrawn
+    and saved.discarded == lot.counts.discarded
 }
 
 spec fn shows_receipt<K: Owned, Time: Plain + Key>(
   saved: SavedReceipt<Time>,
   receipt: Receipt<K, Time>,
 ) -> Bool {
-  Int(saved.id) == Int(receipt.id)
+  saved.id == Int(receipt.id)
     and saved.at == receipt.at
     and saved.note == receipt.note
     and shows_lines(saved.lines, receipt.lines)
@@ -121,10 +120,10 @@ spec fn shows_receipt<K: Owned, Time: Plain + Key>(
 
 spec fn shows_lines<K: Owned>(saved: [SavedLine], lines: [Line<K>]) -> Bool {
   saved.size == lines.size and every at, line in lines {
-    Int(saved[at].need) == line.need
-      and Int(saved[at].lot) == Int(line.lot)
-      and Int(saved[at].taken) == line.taken
-      and Int(saved[at].returned) == line.returned
+    saved[at].need == line.need
+      and saved[at].lot == Int(line.lot)
+      and saved[at].taken == line.taken
+      and saved[at].returned == line.returned
   }
 }
 

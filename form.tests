@@ -20,7 +20,9 @@ test "members may come in any order, with any spacing" {
 
 test "an expiry may be null or left out" {
   expect read_text(whole_text).lots[0].expires == 9
-  expect read_text(edited(`"expires":9,`, each(`"expires":null,`, ""))).lots[0].expires is none
+  expect read_text(
+    edited(`"expires":9,`, each(`"expires":null,`, `"expires" : null ,`, ""))
+  ).lots[0].expires is none
 }
 
 test "a text that's cut short, goes on too long or isn't UTF-8 is malformed" {
@@ -102,4 +104,10 @@ test "another version is reported, whatever form the rest has" {
 test "a version that's missing or of the wrong type is malformed" {
   member = each("", `"version":"1",`, `"version":null,`, `"version":1.0,`)
   expect read_text(edited(`"version":1,`, member)) fails :malformed(_)
+}
+
+test "a refusal says which key, data or time is of the wrong type" {
+  expect read_text(edited(`"expires":9`, `"expires":"9"`)) fails :malformed(
+    `"lots[0].expires": must be a whole number`
+  )
 }
