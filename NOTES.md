@@ -33,6 +33,5 @@
 - `discard_expired` reports its portions in the order of `keys()`, and each key's by expiry.
 - `keys()` lists a key from its first lot on, even while it holds nothing.
 - A discard can't be undone.
-- A save always has a lot's "key" and "data". No data is `[]`, and an optional that's none is `null`.
-- Loading refuses a member that's given twice, and an unknown member inside a key or a lot's data, by rule 1.
+- Loading refuses an unknown member inside a key or a lot's data too, by rule 1.
 - What a receipt takes from a lot, for rule 7 of loading, is the sum of all its lines for that lot, whatever has been returned.

@@ -51,6 +51,7 @@ A `Bag<K, Data, Time>` has keys of type K, and keeps a Data of any type with eac
 | `counts(key)` | Gives the units received, held, withdrawn and discarded. Each lot has `counts` too. |
 | `lots(key, order)` | Lists a key's lots that hold units, even expired ones. |
 | `lot(id)`, `receipt(id)`, `all_lots()`, `all_receipts()`, `keys()` | Look things up. |
+| `save()`, `Bag.load(text)` | Turn a bag into JSON text, and back. See "Saving and loading". |
 
 A call that can't be done fails with a `Refusal`, which says why, and changes nothing. The receipt that a withdrawal returns is a copy, so call `receipt(id)` to see later returns. Ids count from 0 in each bag, so only use one with the bag that gave it.
 
@@ -67,6 +68,51 @@ Lots that tie go in the order that they were added. To prefer lots by their data
 
 Needs are served as they're listed, each from what the earlier ones left. So if a key comes up twice, put the fussier need first.
 
+## Saving and loading
+```stet
+io.save("pantry.json", pantry.save())
+
+// The next day:
+var pantry = Bag<Text, Text, Int>.load(io.read("pantry.json"))
+```
+`save` returns JSON text for you to store, and changes nothing. `load` makes a new bag that carries on where that one stopped, with the same ids. It needs no time, and discards nothing.
+
+They work for any bag whose keys, data and times are `Json`, such as text, numbers, dates, moments, `()` and your own records. For other bags, a call of either doesn't compile. Each value is loaded by `json.decode_strict`, so a `RawJson` that repeats a name, or a `Tree` that's over 100 levels deep, is saved but won't load. `save` only fails, with `TooDeep`, if a key or data of a type that contains itself is nested past JSON's limit of 256 levels.
+
+This is the save of the first example's pantry. The real one has no spaces or line breaks between its members.
+```json
+{"version":1,
+ "lots":[
+  {"id":0,"key":"flour","data":"Old Mill","arrived":1,"received":10,"held":5,"withdrawn":5,"discarded":0},
+  {"id":1,"key":"eggs","data":"Hill Farm","arrived":1,"expires":20,"received":12,"held":12,"withdrawn":0,"discarded":0},
+  {"id":2,"key":"eggs","data":"Brook Farm","arrived":2,"expires":6,"received":6,"held":1,"withdrawn":5,"discarded":0}],
+ "receipts":[
+  {"id":0,"at":3,"note":"cake","lines":[
+   {"need":0,"lot":2,"taken":6,"returned":1},
+   {"need":0,"lot":1,"taken":2,"returned":2},
+   {"need":1,"lot":0,"taken":5,"returned":0}]}]}
+```
+- It has every lot and every receipt by id, even the empty ones.
+- A line's `need` is the need's position in its withdrawal, and its key is that of its `lot`.
+- Keys, data and times are written as their types' own JSON. A moment is `"2023-11-14T22:13:20.123456Z"`, a date is `"2027-03-01"`, no data is `[]`, and none is `null`.
+- A lot that never expires has no `expires`. Every other member is needed.
+- Ids, counts and a line's numbers are integers that fit in an Int, with no point, exponent or quotes.
+
+When loading, members may come in any order, with any spacing, and `expires` may be null. A text that breaks one of these rules fails with a `LoadRefusal`, and nothing is repaired. Anything else loads, so another program can write your opening stock. Its receipts needn't use the lots in any order, and its times may be out of order.
+
+| `rule()` | A text is refused if | `LoadRefusal` |
+|-|-|-|
+| 1 | It isn't JSON of this form: it's cut short, or a member is missing, unknown, repeated or of the wrong type. | `:malformed(reason)` |
+| 2 | Its version isn't 1, whatever form the rest has. | `:unknown_version(version)` |
+| 3 | The ids of its lots, or of its receipts, don't count up from 0. | `:bad_lot(lot, fault)`, `:wrong_receipt_id(receipt)` |
+| 4 | A lot has a negative count, or its held, withdrawn and discarded don't add up to its received, or its key's received units no longer fit in an Int. | `:bad_lot(lot, fault)` |
+| 5 | A line names an unknown lot, takes less than 1, or has returned less than 0 or more than it took. | `:bad_line(receipt, line, fault)` |
+| 6 | A receipt has a negative need's position, or its positions go down, or one need has lots of two keys. | `:bad_line(receipt, line, fault)` |
+| 7 | A receipt takes more from a lot than that lot received, or takes from a lot that had expired at the receipt's time. | `:bad_line(receipt, line, fault)` |
+| 8 | A lot's withdrawn units aren't just those still out on the receipts. | `:bad_lot(lot, fault)` |
+
+A lot, a receipt or a line is given by its place in the text, from 0. A `LotFault` or a `LineFault` has a case for each thing that can be wrong (load_refusal.stet), and the message says all of that, as in "receipt 0, line 2: there's no such lot". Of several faults you get the first, looking at the lots in order (3, 4), then the receipts in order (3, 5, 6, 7), then rule 8 by lot.
+
 ## Costs
 With half a million lots under one key, an add, a small withdrawal or a return takes 2 or 3 microseconds. Keys and lots that hold nothing don't slow a call down, and nor do other receipts. These do:
 - A withdrawal steps over its key's lots that are expired but not yet discarded, and so does `available`. So call `discard_expired` now and then, which only looks at the lots that have expired.
@@ -74,6 +120,8 @@ With half a million lots under one key, an add, a small withdrawal or a return t
 - A return looks at each line of its receipt.
 
 The bag lives in memory, and never forgets a lot or a receipt. Half a million of each took about 320 MB at the peak.
+
+Saving and loading take time roughly in proportion to the text: under a second for both, with 200,000 lots and 200,000 receipts. The exception is a very long key, which loading copies for each receipt's line that has it, as withdrawing did.
 
 ## What's proved
 - **No unit appears or vanishes.** For every lot, the units held, withdrawn and discarded add up to the units received. Its withdrawn units are exactly those still out on receipts, and a key's counts are the sums of its lots'. A lot keeps the key, data, arrival and expiry that it was added with.
@@ -85,7 +133,9 @@ The bag lives in memory, and never forgets a lot or a receipt. Half a million of
 - **Discards write off just what they should.** `discard` writes off what it's told to, and only units that the lot holds. `discard_expired` empties every expired lot, reports just those units, and leaves the other lots and the receipts alone.
 - **A recall leaves nothing out.** `destinations` gives exactly what reading every line of every receipt would, in that order.
 - **The other queries agree with the lots.** `available` is what a key's unexpired lots hold, `lots` lists just those that hold units, in order, and `keys` lists each key that has had a lot, once.
-- **No call on a bag panics or runs forever,** whatever its arguments, unless the bag outgrows its memory or a key gets to 2^48 lots.
+- **A loaded bag is like any other,** whatever text it came from: its units add up, no receipt has units of a lot that had expired, and every later call keeps the rules above. Once a text has been read as JSON, it's refused exactly when it breaks one of rules 3 to 8, and otherwise the bag has just the lots and receipts that were read.
+- **A bag's own books always pass.** What `save` hands to the JSON writer is every lot and every receipt, just as they are, and breaks none of rules 3 to 8. Writing that as text and reading it back is only tested.
+- **No call on a bag panics or runs forever,** whatever its arguments or the text that's loaded, unless the bag outgrows its memory or a key gets to 2^48 lots.
 
 The proofs are checked for Int keys with Int times, and for Text keys with Moments, each with Text as its data (proved.stet). They rely on the claims of std and of the `sorted` package. `stet prove` also goes through the demo, and says "Not proved" of the lines that the demo doesn't call. `stet prove proved.stet` covers those.
 
@@ -93,5 +143,8 @@ The rest is only tested, mostly against a model that moves one unit at a time:
 - which refusal a call gives, and its numbers and message
 - the order of a receipt's lines, of the portions that are reported, and of `keys`
 - the defaults for a need's options, and that a new bag is empty
+- the text of a save, that it reads back, and rules 1 and 2 of loading
+- that a loaded bag answers every later call just as the original would
+- which of a text's faults is reported
 - other types of key, data and time, for which indexes and sums are checked at run time
-- that a call isn't slowed by empty keys and lots, or by other receipts (test/growth.stet and test/large.stet)
+- that a call isn't slowed by empty keys and lots, or by other receipts (test/growth.stet and test/large.stet), and the time that saving and loading take (test/large_save.stet)
