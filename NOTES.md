@@ -1,10 +1,7 @@
 # Notes
 
 ## Open questions about the spec
-- **What if a save has a number that doesn't fit in an Int?** We say that it's of the wrong type (rule 1 of loading), as are `10.0` and `"10"`. The alternative is to blame its lot or receipt, but a need's position of that size would break no rule, and still couldn't be kept.
-- **Which fault is first, when one receipt has several?** We say the one with the lowest rule, and then the earliest line. So rule 5 on its last line is reported before rule 7 on its first.
-- **Is a version that's missing, or isn't a number, refused by rule 1 or rule 2?** We say rule 1, as is a text of any version that's cut short. Rule 2 is for a whole JSON object whose version is another number.
-- **May loading take longer than its text suggests, if keys are very long?** Each line of a receipt has its own copy of its key, in any bag, but a save names the lot instead. So a text with one key of 10 KB and 100,000 lines takes 1 GB to load, as the bag that it came from did, and a hostile text could use up the memory. The cure is to change `Line.key`, which callers use, or to limit a key's size, so we've left it.
+- **May a lot's expiry be corrected to a time at or before a withdrawal that took from it?** We say no: it's refused, and the refusal names the receipt. The ticket allows any earlier expiry, but that receipt would then show units handed out of an expired lot (rule 2 below), and the bag's save would be refused by rule 7 of loading (against rule 7 below). So if eggs were taken on day 5, and you then learn that they expired on day 4, the earliest that you can record is day 6. To stop their use on day 5 itself, discard them. The alternative is to accept it, and either drop the expiry check from rule 7 of loading, or save each lot's earlier expiries in a new version of the form.
 
 ## Rules that must always hold
 1. No unit appears or vanishes. For every lot, the units held, withdrawn and discarded add up to the units received.
@@ -15,6 +12,8 @@
 6. Lots are used in the order that I asked for, and no need is refused while what's left of them can meet it.
 7. Whatever I've done with a bag, its save loads, and the loaded bag answers every later call as the original would.
 8. A loaded bag keeps every rule that any other bag does, whatever text it came from.
+9. A correction of an expiry moves no units. The lot keeps its id, key, data, arrival and counts, and every other lot and every receipt stays as it was.
+10. After a correction, I'm never handed a unit of that lot at or after its new expiry.
 
 ## Other rules
 - A lot isn't usable at the very time of its expiry.
@@ -27,7 +26,7 @@
 - A withdrawal never rearranges its needs. One that names a key twice, with `single_lot` or a `choice`, can be refused though another order would have worked.
 - A bag doesn't notice an id from another bag, and takes it for its own lot or receipt of that number.
 - Three cases may take time that grows with the square of the calls, at 4 to 10 seconds for 40,000: `single_lot` withdrawals that each leave a remnant too small for the next, returning a huge receipt one key or one lot at a time, and withdrawing or calling `available` while expired lots pile up.
-- A returned unit counts as held again, and its lot keeps its arrival and its expiry. A return to an expired lot is accepted, and those units can then only be discarded.
+- A returned unit counts as held again, with its lot's arrival and the expiry that its lot has now. A return to an expired lot is accepted, and those units can then only be discarded, unless the lot is given a later expiry.
 - A listed lot that's unknown or under another key gets the withdrawal refused, even if it wouldn't have been needed. One that's empty, expired or listed twice is passed over.
 - A refusal reports the first need that couldn't be met. Its numbers count only what the earlier needs left, in the lots that this need may use.
 - `discard_expired` reports its portions in the order of `keys()`, and each key's by expiry.
@@ -35,3 +34,9 @@
 - A discard can't be undone.
 - Loading refuses an unknown member inside a key or a lot's data too, by rule 1.
 - What a receipt takes from a lot, for rule 7 of loading, is the sum of all its lines for that lot, whatever has been returned.
+- A number in a save that doesn't fit in an Int is of the wrong type (rule 1 of loading), as are `10.0` and `"10"`.
+- Of several faults in one receipt, the one with the lowest rule is reported, and then the earliest line. So rule 5 on its last line is reported before rule 7 on its first.
+- A version that's missing, or isn't a number, is refused by rule 1, as is a text of any version that's cut short. Rule 2 is for a whole JSON object whose version is another number.
+- A key's size has no limit, and each line of a receipt has its own copy of its key. So a text with one key of 10 KB and 100,000 lines takes 1 GB to load, as the bag that it came from did, and a hostile text could use up the memory.
+- Any lot's expiry can be corrected, to an earlier one, a later one or none, even if the lot has expired or holds nothing. What it holds then goes by the new expiry, and discarded units stay discarded.
+- A receipt stands in the way of a correction even if all its units have been returned. If several do, the refusal names the one with the latest time, and of those the first that was issued.
