@@ -204,6 +204,17 @@ internal fn Ledger.discard(edit self, id: LotId, units: Units) {
   @totals[lot.key].discard(units)
 }
 
+internal fn Ledger.set_expiry(edit self, id: LotId, expires: Time?) {
+  @lots[Int(id)].set_expiry(expires)
+}
+
+// The receipt with the latest time, of those that took from a lot. That needn't be the last one
+// issued, since the bag trusts each time that it's given.
+internal fn Ledger.latest_use(self, id: LotId) -> read Receipt<K, Time>? {
+  latest = try @lines_by_lot[Int(id)].max_by(address => @receipts[Int(address.receipt)].at)
+  @receipts[Int(latest.receipt)]
+}
+
 internal fn Ledger.destinations(self, id: LotId) -> List<Destination<Time>>? {
   claim (result is none) == (@lots.get(Int(id)) is none)
   claim if result is some(destinations) { destinations == destinations_in(@receipts, id) }

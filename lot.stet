@@ -111,6 +111,8 @@ internal fn Lot.discard(edit self, units: Units) {
   @counts.discard(units)
 }
 
+internal fn Lot.set_expiry(edit self, expires: Time?) { @expires = expires }
+
 // The same delivery, of the same size, though its units may have moved.
 internal spec fn Lot.is_same_delivery<K: Owned + Equal, Data: Owned, Time: Plain + Ordered>(
   self,

@@ -348,6 +348,22 @@ fn Bag.write_off(edit self, id: LotId, units: Units) {
   @shelves.refile(@ledger.lots[Int(id)])
 }
 
+// Gives a lot a new expiry, or none if it keeps forever, and returns the one that it had. The new
+// one has to be after each withdrawal from the lot, since no receipt may show an expired lot.
+pub fn Bag.correct_expiry(edit self, id: LotId, expires: Time?) -> ignorable Time?
+    fails Refusal<K> {
+  if @lot(id) is none { fail :unknown_lot(id) }
+  if expires is some(expiry) and @ledger.latest_use(id) is some(receipt) and expiry <= receipt.at {
+    fail :expiry_too_early(id, receipt.id)
+  }
+
+  previous = @ledger.lots[Int(id)].expires
+  @shelves.unfile(@ledger.lots[Int(id)])
+  @ledger.set_expiry(id, expires)
+  @shelves.refile(@ledger.lots[Int(id)])
+  previous
+}
+
 // What a queue's expired lots still hold, from the earliest expiry on.
 fn Bag.expired(self, queue: Queue<Time>, now: Time) -> List<Portion> {
   proved require queue.is_valid() and are_by_expiry(queue.entries(), @all_lots())

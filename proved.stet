@@ -17,6 +17,7 @@ pub type Call<K: Owned, Time: Plain> =
   | give_back_all(ReceiptId)
   | discard(LotId, Int)
   | discard_expired(Time)
+  | correct_expiry(LotId, Time?)
   | preview(List<Need<K>>, Time)
   | lot(LotId)
   | receipt(ReceiptId)
@@ -46,6 +47,7 @@ fn make<K: Key + Copy + Owned + Json, Time: Plain + Key + Ordered + Json>(
     :give_back_all(receipt) => bag.give_back_all(receipt)
     :discard(lot, quantity) => bag.discard(lot, quantity)
     :discard_expired(now) => bag.discard_expired(now)
+    :correct_expiry(lot, expires) => bag.correct_expiry(lot, expires)
     :preview(needs, now) => _ = bag.preview(needs, now)
     :lot(lot) => _ = bag.lot(lot)
     :receipt(receipt) => _ = bag.receipt(receipt)

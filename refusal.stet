@@ -13,6 +13,7 @@ pub type Refusal<K: Owned> =
   | unknown_receipt(ReceiptId)
   | exceeds_receipt(Excess)
   | exceeds_lot(Excess)
+  | expiry_too_early(lot: LotId, receipt: ReceiptId)  // It would have expired by this withdrawal.
 
 // The first need of a withdrawal that couldn't be met.
 pub data Shortage<K: Owned> {
@@ -40,6 +41,8 @@ Refusal<K: Owned + Shown> is Shown {
       :exceeds_receipt(excess) =>
         "can't return {excess.quantity}: the receipt has {excess.limit} outstanding"
       :exceeds_lot(excess) => "can't discard {excess.quantity}: the lot holds {excess.limit}"
+      :expiry_too_early(lot, receipt) =>
+        "lot {lot} has to expire after the time of receipt {receipt}, which took from it"
     }
   }
 }

@@ -92,9 +92,23 @@ internal fn Shelves.refile<K: Key + Copy + Owned, Time: Plain + Key + Ordered, D
   edit self,
   lot: Lot<K, Data, Time>,
 ) {
-  claim every order: Order {
-    @has(lot.key, order, rank(lot, order)) == (lot.counts.held > 0)
-  }
+  @set_filed(lot, lot.counts.held > 0)
+}
+
+// Drops a lot, whatever it holds. This has to come before a change to the lot's rank.
+internal fn Shelves.unfile<K: Key + Copy + Owned, Time: Plain + Key + Ordered, Data: Owned>(
+  edit self,
+  lot: Lot<K, Data, Time>,
+) {
+  @set_filed(lot, false)
+}
+
+fn Shelves.set_filed<K: Key + Copy + Owned, Time: Plain + Key + Ordered, Data: Owned>(
+  edit self,
+  lot: Lot<K, Data, Time>,
+  is_listed: Bool,
+) {
+  claim every order: Order { @has(lot.key, order, rank(lot, order)) == is_listed }
 
   claim every key: K {
     every order: Order {
@@ -108,17 +122,17 @@ internal fn Shelves.refile<K: Key + Copy + Owned, Time: Plain + Key + Ordered, D
   claim every at: Rank<Time> {
     @dated.has(at)
       == if at == rank(lot, :earliest_expiry) and lot.expires is not none {
-        lot.counts.held > 0
+        is_listed
       } else {
         (old self).dated.has(at)
       }
   }
 
   edit shelf = @by_key.get_or_insert(lot.key, Shelf.new())
-  set_listed(edit shelf.by_arrival, rank(lot, :oldest), lot.counts.held > 0)
-  set_listed(edit shelf.by_expiry, rank(lot, :earliest_expiry), lot.counts.held > 0)
+  set_listed(edit shelf.by_arrival, rank(lot, :oldest), is_listed)
+  set_listed(edit shelf.by_expiry, rank(lot, :earliest_expiry), is_listed)
   if lot.expires is not none {
-    set_listed(edit @dated, rank(lot, :earliest_expiry), lot.counts.held > 0)
+    set_listed(edit @dated, rank(lot, :earliest_expiry), is_listed)
   }
 }
 

@@ -16,6 +16,7 @@ test "a lot's data needn't be copyable or comparable" {
   var vault = Bag<Text, Certificate, Int>.new()
   id = vault.add("gold", 3, Certificate { purity: 0.999 }, arrived: 0)
   vault.withdraw("gold", 1, now: 0)
+  vault.correct_expiry(id, 9)
   expect vault.lots("gold")[0].data.purity == 0.999 and vault.lot(id)?.counts.held == 2
 }
 
@@ -46,6 +47,8 @@ test "a refusal says what was wrong" {
   expect message(:unknown_receipt(ReceiptId(7))) == "there's no receipt 7"
   expect message(:exceeds_receipt(excess)) == "can't return 5: the receipt has 2 outstanding"
   expect message(:exceeds_lot(excess)) == "can't discard 5: the lot holds 2"
+  expect message(:expiry_too_early(LotId(7), ReceiptId(3)))
+    == "lot 7 has to expire after the time of receipt 3, which took from it"
 }
 
 // Why a need can't have a lot that holds enough.
