@@ -24,6 +24,7 @@ type Step =
   | give_back_all(Pick)
   | discard(Pick, Amount)
   | discard_expired(Day)
+  | correct_expiry(Pick, Day?)
 
 data Delivery { item: Item, arrived: Int, expires: Int?, held: Int, discarded: Int = 0 }
 data Issued { receipt: Int, need: Int, lot: Int, is_back: Bool = false }  // One unit.
@@ -110,6 +111,19 @@ fn Model.discard(edit self, id: Int, quantity: Int) fails Refusal<Item> {
   lot.discarded += quantity
 }
 
+// No unit may turn out to have been issued from a lot that had expired.
+fn Model.correct_expiry(edit self, id: Int, expires: Int?) fails Refusal<Item> {
+  if not 0 <= id < @lots.size { fail :unknown_lot(LotId(id)) }
+  @lots[id].expires = expires
+  for day in reverse 0..=5 {
+    for unit in @issued {
+      if unit.lot == id and @receipt_days[unit.receipt] == day and not is_fresh(@lots[id], day) {
+        fail :expiry_too_early(LotId(id), ReceiptId(unit.receipt))
+      }
+    }
+  }
+}
+
 fn Model.lot_id(self, pick: Pick) -> LotId { LotId(@lots.size - 1 - pick) }
 
 fn Model.receipt_id(self, pick: Pick) -> ReceiptId { ReceiptId(@receipt_days.size - 1 - pick) }
@@ -148,6 +162,7 @@ fn Model.apply(edit self, step: Step) fails Refusal<Item> {
       @reported.grow_by(@lots[lot].held, lot)
       @discard(lot, @lots[lot].held)
     }
+    :correct_expiry(lot, expires) => @correct_expiry(Int(@lot_id(lot)), expires)
   }
 }
 
@@ -181,6 +196,11 @@ fn apply(edit bag: Parts, step: Step, model: Model) -> List<Portion> fails Refus
     :give_back_all(receipt) => return bag.give_back_all(model.receipt_id(receipt))
     :discard(lot, amount) => bag.discard(model.lot_id(lot), amount)
     :discard_expired(day) => return bag.discard_expired(day).sorted_by(portion => portion.lot)
+    :correct_expiry(lot, expires) => {
+      id = model.lot_id(lot)
+      previous = bag.correct_expiry(id, expires)
+      expect previous == model.lots[Int(id)].expires
+    }
   }
 
   []
@@ -368,15 +388,17 @@ fn random_ask(edit rng: random.Rng) -> Ask {
 fn random_step(edit rng: random.Rng) -> Step {
   item = Item.all[rng.below(2)]
   day: Day = rng.below(6)
-  match rng.below(20) {
-    0..=4 => :add(item, rng.below(7), rng.below(6), if day == 0 { none } else { day })
+  expires: Day? = if day == 0 { none } else { day }
+  match rng.below(23) {
+    0..=4 => :add(item, rng.below(7), rng.below(6), expires)
     5 | 6 => :withdraw(random_ask(edit rng), day)
     7..=11 => :withdraw_all(List.filled_by(1 + rng.below(3), _ => random_ask(edit rng)), day)
     12..=14 => :give_back(rng.below(3), item, rng.below(5))
     15 | 16 => :give_back_to_lot(rng.below(2), rng.below(5), 1)
     17 => :give_back_all(rng.below(8))
     18 => :discard(rng.below(8), rng.below(3))
-    else => :discard_expired(day)
+    19 => :discard_expired(day)
+    else => :correct_expiry(rng.below(8), expires)
   }
 }
 
