@@ -30,12 +30,14 @@ type Call =
   | give_back_all
   | discard
   | discard_expired
+  | correct_expiry
   | available
   | counts
   | destinations
   | look_up
 
-// The calls use lot 1 and receipt 1, and trace lot 0. No lot that holds units expires before 9.
+// The calls use lot 1 and receipt 1, and trace or correct lot 0. No lot that holds units expires
+// before 9.
 fn new_stock() -> Stock {
   var bag = Stock.new()
   for quantity in [1, 1_000_000_000] {
@@ -82,6 +84,10 @@ fn make(edit bag: Stock, call: Call, n: Int) {
     :discard_expired => {
       bag.add(ore, 1, (), arrived: 0, expires: now)
       check(bag.discard_expired(now).size == 1)
+    }
+    :correct_expiry => {
+      bag.correct_expiry(bag.add(ore, 1, (), arrived: 1, expires: 9), 9 + now)
+      bag.correct_expiry(LotId(0), now)
     }
     :available => check(bag.available(ore, now) > 0)
     :counts => check(bag.counts(ore).held > 0)

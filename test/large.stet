@@ -18,6 +18,28 @@ fn check(holds: Bool, what: Str) {
   if not holds { panic("wrong: {what}") }
 }
 
+fn correct_every_lot() {
+  var bag = Stock.new()
+  for n in 0..200_000 { bag.add("ore", 1, n, arrived: 0, expires: 10) }
+  start = Clock.monotonic()
+  timed("correct the expiries of 200000 lots", () => {
+    for n in 0..200_000 { bag.correct_expiry(LotId(n), 300_000 - n) }
+  })
+
+  check(Clock.monotonic() - start < 10s, "the time that the corrections took")
+  check(bag.available("ore", 10) == 200_000, "what's available after the corrections")
+  lines = bag.withdraw("ore", 1, now: 10, order: :earliest_expiry).lines
+  check(lines.map(line => line.lot) == [LotId(199_999)], "the lot that now expires first")
+}
+
+fn correct_a_busy_lot() {
+  var bag = Stock.new()
+  lot = bag.add("ore", lot_count, 0, arrived: 0)
+  for day in 0..lot_count { bag.withdraw("ore", 1, now: day) }
+  timed("correct a lot that has {lot_count} receipts", () => bag.correct_expiry(lot, lot_count))
+  check(bag.lot(lot)?.expires == lot_count, "the busy lot's expiry")
+}
+
 fn main() {
   var bag = Stock.new(), rng = random.new(1)
   timed("add {lot_count} lots under one key, out of order", () => {
@@ -58,4 +80,7 @@ fn main() {
     needs = parts.keys().map(key => Need { key, quantity: 1 })
     check(parts.withdraw_all(needs, now: 0).lines.size == needs.size, "a line for each key")
   })
+
+  correct_every_lot()
+  correct_a_busy_lot()
 }
