@@ -6,7 +6,7 @@ part proofs/ledger
 import ./lot { Counts, Lot, LotId, Portion, Units, units_of }
 import ./receipt {
   Destination, Line, Receipt, ReceiptId, Scope, destination_of, outstanding_from, outstanding_in,
-  destinations_in, destinations_on, are_itemized, taken_from,
+  destinations_in, destinations_on, are_itemized, are_taken_before, taken_from,
 }
 
 internal type Ledger<K: Key + Copy + Owned, Data: Owned, Time: Plain + Ordered> {
@@ -205,12 +205,20 @@ internal fn Ledger.discard(edit self, id: LotId, units: Units) {
 }
 
 internal fn Ledger.set_expiry(edit self, id: LotId, expires: Time?) {
+  proved require 0 <= Int(id) < @lots.size, are_taken_before(@receipts, id, expires)
+  claim @is_after_correction(old self, id, expires)
+
   @lots[Int(id)].set_expiry(expires)
 }
 
 // The receipt with the latest time, of those that took from a lot. That needn't be the last one
 // issued, since the bag trusts each time that it's given.
 internal fn Ledger.latest_use(self, id: LotId) -> read Receipt<K, Time>? {
+  proved require 0 <= Int(id) < @lots.size
+  claim every expiry: Time {
+    are_taken_before(@receipts, id, expiry) == (if result is some(latest) { latest.at < expiry })
+  }
+
   latest = try @lines_by_lot[Int(id)].max_by(address => @receipts[Int(address.receipt)].at)
   @receipts[Int(latest.receipt)]
 }
@@ -330,6 +338,23 @@ internal spec fn Ledger.is_after_discards(
     lot.is_same_delivery(before.lots[at])
       and lot.counts.withdrawn == before.lots[at].counts.withdrawn
       and lot.counts.discarded == before.lots[at].counts.discarded + units_of(portions, lot.id)
+  }
+}
+
+// One lot has this expiry, and nothing else about any lot or receipt has changed.
+internal spec fn Ledger.is_after_correction(
+  self,
+  before: Ledger<K, Data, Time>,
+  id: LotId,
+  expires: Time?,
+) -> Bool {
+  @receipts == before.receipts and @lots.size == before.lots.size and every at, lot in @lots {
+    lot.id == before.lots[at].id
+      and lot.key == before.lots[at].key
+      and identical(lot.data, before.lots[at].data)
+      and lot.arrived == before.lots[at].arrived
+      and lot.counts == before.lots[at].counts
+      and lot.expires == (if lot.id == id { expires } else { before.lots[at].expires })
   }
 }
 

@@ -11,7 +11,7 @@ import ./load_refusal
 import ./lot as lot_types { expired_units, portions_add_up_by_lot, units_of }
 import ./plan as plan_types { are_in_order, are_in_stock, is_blocked, is_well_formed, meets, plan }
 import ./receipt as receipt_types {
-  Scope, are_returned_last_first, destinations_in, is_in, outstanding_in,
+  Scope, are_returned_last_first, are_taken_before, destinations_in, is_in, outstanding_in,
 }
 import ./refusal as refusal_types
 import ./shelf as shelf_types { Queue, Shelves, are_by_expiry, goes_before, is_among, rank }
@@ -352,6 +352,15 @@ fn Bag.write_off(edit self, id: LotId, units: Units) {
 // one has to be after each withdrawal from the lot, since no receipt may show an expired lot.
 pub fn Bag.correct_expiry(edit self, id: LotId, expires: Time?) -> ignorable Time?
     fails Refusal<K> {
+  // It's refused just when there's no such lot, or a receipt stands in the way.
+  claim succeeds
+    == ((old self).lot(id) is not none and are_taken_before((old self).all_receipts(), id, expires))
+  claim if fails { identical(self, old self) }
+
+  // Otherwise the lot has its new expiry, and nothing else has changed.
+  claim if succeeds { @ledger.is_after_correction(old @ledger, id, expires) }
+  claim if succeeds { (old self).lot(id) is some(lot) and result == lot.expires }
+
   if @lot(id) is none { fail :unknown_lot(id) }
   if expires is some(expiry) and @ledger.latest_use(id) is some(receipt) and expiry <= receipt.at {
     fail :expiry_too_early(id, receipt.id)

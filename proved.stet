@@ -84,6 +84,20 @@ fn withdraw_list_of_one<K: Key + Copy + Owned, Time: Plain + Key + Ordered>(
   bag.withdraw_all([need], now, note)
 }
 
+// After a correction, none of the lot is handed out at or after its new expiry.
+pub fn correct_then_withdraw(
+  edit bag: Bag<Int, Text, Int>,
+  lot: LotId,
+  expiry: Int,
+  needs: [Need<Int>],
+  now: Int,
+) -> Receipt<Int, Int> fails Refusal<Int> {
+  claim if succeeds and now >= expiry { result.lines.all(line => line.lot != lot) }
+
+  bag.correct_expiry(lot, expiry)
+  bag.withdraw_all(needs, now)
+}
+
 pub fn call_by_turns(edit bag: Bag<Int, Text, Int>, call: Call<Int, Int>) { make(edit bag, call) }
 
 pub fn call_by_clock(edit bag: Bag<Text, Text>, call: Call<Text, Moment>) { make(edit bag, call) }

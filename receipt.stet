@@ -116,6 +116,19 @@ pub data Receipt<K: Owned, Time: Plain> {
   lines: List<Line<K>>,  // In the order that the units were taken.
 }
 
+// Each receipt that took from the lot did so before this expiry.
+internal spec fn are_taken_before<K: Owned, Time: Plain + Ordered>(
+  receipts: [Receipt<K, Time>],
+  lot: LotId,
+  expires: Time?,
+) -> Bool {
+  every receipt in receipts {
+    every line in receipt.lines {
+      if line.lot == lot and expires is some(expiry) { receipt.at < expiry }
+    }
+  }
+}
+
 // Where some of a lot's units went. It's one line of a receipt, seen from the lot.
 pub data Destination<Time: Plain> {
   receipt: ReceiptId,
