@@ -46,6 +46,7 @@ A `Bag<K, Data, Time>` has keys of type K, and keeps a Data of any type with eac
 | `give_back_to_lot(receipt, lot, quantity)` | Returns units to one lot. Use it when you know which lot they came from. |
 | `give_back_all(receipt)` | Returns all that's still out on a receipt. |
 | `discard(lot, quantity)`, `discard_expired(now)` | Write units off. An expired lot's units count as held until then. |
+| `correct_expiry(lot, expires)` | Gives a lot a new expiry, or `none`, and returns the one that it had. See "Correcting an expiry". |
 | `destinations(lot)` | Says which receipts took a lot's units, and how many came back. |
 | `available(key, now)` | Says how many units could be withdrawn. |
 | `counts(key)` | Gives the units received, held, withdrawn and discarded. Each lot has `counts` too. |
@@ -67,6 +68,16 @@ A call that can't be done fails with a `Refusal`, which says why, and changes no
 Lots that tie go in the order that they were added. To prefer lots by their data, rank them yourself, as in `pantry.lots("flour").sorted_by(lot => lot.data.price).map(lot => lot.id)`.
 
 Needs are served as they're listed, each from what the earlier ones left. So if a key comes up twice, put the fussier need first.
+
+## Correcting an expiry
+```stet
+pantry.correct_expiry(brook, 26)    // It's been frozen. This returns 6.
+pantry.correct_expiry(brook, none)  // It never expires. This returns 26.
+pantry.correct_expiry(brook, 3)     // This is refused, since the cake took from it on day 3.
+```
+A correction moves no units, and needs no time. From then on the lot goes by its new expiry in every call and in a save, and so do units that are returned to it. The lot may have expired, or hold nothing. Discarded units stay discarded.
+
+**The new expiry has to be after each withdrawal from that lot,** even one that has been returned. Otherwise a receipt would show units of an expired lot, and the save wouldn't load (rule 7 below). The refusal is `:expiry_too_early(lot, receipt)`. It names the lot's receipt with the latest time, so any expiry after that receipt's `at` will do. To stop a lot's use sooner than that, discard what it holds.
 
 ## Saving and loading
 ```stet
@@ -118,19 +129,21 @@ With half a million lots under one key, an add, a small withdrawal or a return t
 - A withdrawal steps over its key's lots that are expired but not yet discarded, and so does `available`. So call `discard_expired` now and then, which only looks at the lots that have expired.
 - With `single_lot`, it also steps over the lots that are too small or that its earlier needs used up, once for each different quantity that it asks for.
 - A return looks at each line of its receipt.
+- A correction looks at each line that took from its lot, which took 5 ms for half a million. Correcting each of 200,000 lots under one key took a quarter of a second in all.
 
 The bag lives in memory, and never forgets a lot or a receipt. Half a million of each took about 320 MB at the peak.
 
 Saving and loading take time roughly in proportion to the text: under a second for both, with 200,000 lots and 200,000 receipts. The exception is a very long key, which loading copies for each receipt's line that has it, as withdrawing did.
 
 ## What's proved
-- **No unit appears or vanishes.** For every lot, the units held, withdrawn and discarded add up to the units received. Its withdrawn units are exactly those still out on receipts, and a key's counts are the sums of its lots'. A lot keeps the key, data, arrival and expiry that it was added with.
+- **No unit appears or vanishes.** For every lot, the units held, withdrawn and discarded add up to the units received. Its withdrawn units are exactly those still out on receipts, and a key's counts are the sums of its lots'. A lot keeps the key, data and arrival that it was added with, and only a correction changes its expiry.
 - **No expired lot is chosen.** No receipt has units of a lot that was expired at the time given for the withdrawal.
 - **A withdrawal is whole, or takes nothing.** One that succeeds gives each need exactly its quantity, from lots of its key, keeping to `single_lot` and `:only`. Its receipt is filed with its time and note, and each lot gives up just what that shows. `withdraw` does exactly what `withdraw_all` does for one need, and both get the lines or the refusal that `preview` gave.
 - **Lots are used in order,** with the listed ones first. A need takes from a lot only when each one before it is expired, used up or, for `single_lot`, too small.
 - **A withdrawal is refused only when a need can't be met:** its quantity is negative, it lists a lot that isn't under its key, or the earlier needs left too little in the lots that it may use.
 - **A return can't exceed its receipt.** A return of a quantity is refused exactly when that's negative or more than its receipt has out, or there's no such receipt, and it then changes nothing. Otherwise it comes off the receipt's last lines first, each unit goes back to the lot that it came from, and the portions reported are the units that moved. The receipt keeps its time and note. After `give_back_all`, nothing is out on it.
 - **Discards write off just what they should.** `discard` writes off what it's told to, and only units that the lot holds. `discard_expired` empties every expired lot, reports just those units, and leaves the other lots and the receipts alone.
+- **A correction changes one expiry, and nothing else.** It returns the expiry that the lot had, and leaves the rest of that lot, every other lot and every receipt as they were. No unit of the lot is then handed out at or after its new expiry. It's refused exactly when there's no such lot, or a receipt took from the lot at or after the new expiry, and it then changes nothing.
 - **A recall leaves nothing out.** `destinations` gives exactly what reading every line of every receipt would, in that order.
 - **The other queries agree with the lots.** `available` is what a key's unexpired lots hold, `lots` lists just those that hold units, in order, and `keys` lists each key that has had a lot, once.
 - **A loaded bag is like any other,** whatever text it came from: its units add up, no receipt has units of a lot that had expired, and every later call keeps the rules above. Once a text has been read as JSON, it's refused exactly when it breaks one of rules 3 to 8, and otherwise the bag has just the lots and receipts that were read.
@@ -140,11 +153,11 @@ Saving and loading take time roughly in proportion to the text: under a second f
 The proofs are checked for Int keys with Int times, and for Text keys with Moments, each with Text as its data (proved.stet). They rely on the claims of std and of the `sorted` package. `stet prove` also goes through the demo, and says "Not proved" of the lines that the demo doesn't call. `stet prove proved.stet` covers those.
 
 The rest is only tested, mostly against a model that moves one unit at a time:
-- which refusal a call gives, and its numbers and message
+- which refusal a call gives, and its numbers, ids and message
 - the order of a receipt's lines, of the portions that are reported, and of `keys`
 - the defaults for a need's options, and that a new bag is empty
 - the text of a save, that it reads back, and rules 1 and 2 of loading
 - that a loaded bag answers every later call just as the original would
 - which of a text's faults is reported
 - other types of key, data and time, for which indexes and sums are checked at run time
-- that a call isn't slowed by empty keys and lots, or by other receipts (test/growth.stet and test/large.stet), and the time that saving and loading take (test/large_save.stet)
+- that a call isn't slowed by empty keys and lots, or by other receipts, nor a correction by any other lot (test/growth.stet and test/large.stet), and the time that saving and loading take (test/large_save.stet)
