@@ -141,22 +141,24 @@ Saving and loading take time roughly in proportion to the text: under a second f
 - **A withdrawal is whole, or takes nothing.** One that succeeds gives each need exactly its quantity, from lots of its key, keeping to `single_lot` and `:only`. Its receipt is filed with its time and note, and each lot gives up just what that shows. `withdraw` does exactly what `withdraw_all` does for one need, and both get the lines or the refusal that `preview` gave.
 - **Lots are used in order,** with the listed ones first. A need takes from a lot only when each one before it is expired, used up or, for `single_lot`, too small.
 - **A withdrawal is refused only when a need can't be met:** its quantity is negative, it lists a lot that isn't under its key, or the earlier needs left too little in the lots that it may use.
-- **A return can't exceed its receipt.** A return of a quantity is refused exactly when that's negative or more than its receipt has out, or there's no such receipt, and it then changes nothing. Otherwise it comes off the receipt's last lines first, each unit goes back to the lot that it came from, and the portions reported are the units that moved. The receipt keeps its time and note. After `give_back_all`, nothing is out on it.
+- **A return can't exceed its receipt.** It's refused exactly when there's no such receipt, or its quantity is negative or more than the receipt has out of that key or lot. It then changes nothing. Otherwise it comes off the last lines for that key or lot first, each unit goes back to the lot that it came from, and the portions reported are the units that moved. The receipt keeps its time and note. After `give_back_all`, nothing is out on it.
 - **Discards write off just what they should.** `discard` writes off what it's told to, and only units that the lot holds. `discard_expired` empties every expired lot, reports just those units, and leaves the other lots and the receipts alone.
 - **A correction changes one expiry, and nothing else.** It returns the expiry that the lot had, and leaves the rest of that lot, every other lot and every receipt as they were. No unit of the lot is then handed out at or after its new expiry. It's refused exactly when there's no such lot, or a receipt took from the lot at or after the new expiry, and it then changes nothing.
 - **A recall leaves nothing out.** `destinations` gives exactly what reading every line of every receipt would, in that order.
 - **The other queries agree with the lots.** `available` is what a key's unexpired lots hold, `lots` lists just those that hold units, in order, and `keys` lists each key that has had a lot, once.
-- **A loaded bag is like any other,** whatever text it came from: its units add up, no receipt has units of a lot that had expired, and every later call keeps the rules above. Once a text has been read as JSON, it's refused exactly when it breaks one of rules 3 to 8, and otherwise the bag has just the lots and receipts that were read.
-- **A bag's own books always pass.** What `save` hands to the JSON writer is every lot and every receipt, just as they are, and breaks none of rules 3 to 8. Writing that as text and reading it back is only tested.
+- **A loaded bag is like any other,** whatever text it came from: its units add up, no receipt has units of a lot that had expired, and every later call keeps the rules above. The lots and receipts that were read are refused exactly when they break one of rules 3 to 8 of loading. Otherwise the bag has just those.
+- **A bag's own lots and receipts never break rules 3 to 8 of loading,** whatever you've done with it.
 - **No call on a bag panics or runs forever,** whatever its arguments or the text that's loaded, unless the bag outgrows its memory or a key gets to 2^48 lots.
 
-The proofs are checked for Int keys with Int times, and for Text keys with Moments, each with Text as its data (proved.stet). They rely on the claims of std and of the `sorted` package. `stet prove` also goes through the demo, and says "Not proved" of the lines that the demo doesn't call. `stet prove proved.stet` covers those.
+**It isn't proved that a save gives you your bag back.** That `save` writes every lot and receipt correctly, and that `load` reads just what the text says, are only tested. "Saving and loading" names the data that's saved but won't load.
+
+The proofs cover every call for two kinds of bag, `Bag<Int, Text, Int>` and `Bag<Text, Text, Moment>` (proved.stet). They rely on the claims of std and of the `sorted` package. If you run `stet prove`, it says "Not proved" of the lines that the demo doesn't call. That's only about the demo's kind of bag, and `stet prove proved.stet` covers those lines.
 
 The rest is only tested, mostly against a model that moves one unit at a time:
 - which refusal a call gives, and its numbers, ids and message
 - the order of a receipt's lines, of the portions that are reported, and of `keys`
 - the defaults for a need's options, and that a new bag is empty
-- the text of a save, that it reads back, and rules 1 and 2 of loading
+- rules 1 and 2 of loading
 - that a loaded bag answers every later call just as the original would
 - which of a text's faults is reported
 - other types of key, data and time, for which indexes and sums are checked at run time
