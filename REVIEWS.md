@@ -31,3 +31,22 @@ All of it was through throwaway tests, and a program that added the package.
 - **Times:** long lists of preferred lots, 5 MB of data on a lot, correcting and tracing each lot of one huge receipt, and discarding every turn. None was slow.
 - **Misuse:** a caller's changing a filed receipt, or setting a lot's expiry directly, doesn't compile.
 - **What's called proved:** in a copy, I made `save` write an empty bag, and `load` swap the held and discarded counts. `stet prove proved.stet` still passed, so README.md shouldn't call those steps proved.
+
+## 2027-01-07, a second review, at 4836db4
+No new bug. The code hasn't changed since the review above, so its bug and its three gaps still stand.
+
+### For the owner to decide
+Each of these follows from a rule that README.md or NOTES.md gives, but could hurt a user. The times are for an optimized build.
+1. **Discarding a lot doesn't stop its use, though README.md advises it for that.** Add 6 eggs that expire on day 20, and withdraw 2 on day 5. You then learn that they expired on day 4, and that correction is refused. So, as advised, correct the lot to 6 and discard the 4 that it holds. None are available. But return the 2, and a withdrawal on day 5 hands them out again. A lot that's discarded for a recall comes back into use in the same way. README.md and NOTES.md don't say that it has to be discarded again after each return.
+2. **Preferring lots by their data grows with the square of the calls.** Add 40,000 lots of 1 with prices, and withdraw them one at a time, cheapest first. With README.md's recipe for ranking before each withdrawal, that took 51 s. Ranking once and passing the same list each time took 30 s, and I stopped 100,000 lots after 100 s. Listing only the next lot takes them in the same order in 60 ms. Every listed lot is checked, as NOTES.md says, but a long list isn't among README.md's costs or the three slow cases that NOTES.md accepts.
+3. **So does one withdrawal with single-lot needs of many sizes.** Add lots of 1, 2, … n, and ask for a single lot of each size in that order. One `withdraw_all` took 9 s for 40,000 needs and 80 s for 100,000, where 100,000 separate withdrawals took 80 ms. README.md's costs name this, but it isn't among those three cases.
+4. **`destinations` copies a receipt's note for each of its lines.** A note of 10 KB, on a receipt with 100,000 lines from one lot, makes a save of 4.6 MB. Tracing that lot took 1 GB. NOTES.md accepts this cost for long keys, and doesn't mention notes.
+
+### What I tried
+All of it was in a copy of the package, and in throwaway programs that added it.
+- **A second model,** written in Python: 297,000 random calls, on bags of up to 3,193 lots, with up to 30 needs at once, many ties, the ends of Int, corrections, and loading along the way. Every answer, refusal's message and save matched.
+- **Other types through a save:** variants, records, tuples, Chars, bytes, i128s, decimals, durations, times of day and months as keys or times, and Maps, `Frozen` and fields that may be null as data. All came back the same. Data whose none could be taken for a null, such as `Int??`, doesn't compile.
+- **Loading:** version 2 with repeated names or 5,000 levels of lists, data with 500,000 members, and faults at the very end of a 38 MB save. Each was loaded or refused as it should be, and the large ones took under half a second.
+- **Other targets and a user's release:** the tests pass as JavaScript and as Wasm. `stet release` passes for the package and for a program that adds it, and so does `stet prove deps` there.
+- **Times:** half a million keys, keys that are multiples of 2^32, lots discarded out of order, a preferred lot among expired ones, and refusals by `:only` or by another key's need. None was slow.
+- **Misuse:** passing a bag its own keys, data and notes works, and a copy that's kept for undo stays as it was. Reordering `all_lots()`, or editing a lot through it or `lots`, doesn't compile.
