@@ -1,5 +1,6 @@
 // Checks that a text which saving gives is one that loads, whatever the bag's values are like.
 
+import format
 import json { Json, RawJson, Tree }
 import lotbag { Bag, LotId }
 
@@ -60,4 +61,133 @@ test "a tree that's too deep to load isn't saved" {
   bag.add("ore", 1, lists(300), arrived: 1)
   text = bag.save() catch _ { return }
   expect Trees.load(text).all_lots().map(lot => lot.data) == [lists(100), lists(101), lists(300)]
+}
+
+// Returns whether a bag of these values is saved. If it is, the save has to give them all back.
+fn is_saved<K: Key + Copy + Owned + Json, Data: Owned + Copy + Equal + Json, Time: Plain + Key + Ordered + Json>(
+  key: K,
+  data: Data,
+  arrived: Time,
+  expires: Time?,
+  at: Time,
+) -> Bool {
+  var bag = Bag<K, Data, Time>.new()
+  bag.add(key, 1, data, arrived, expires)
+  bag.withdraw(key, bag.available(key, at), at)
+  text = bag.save() catch _ { return false }
+
+  loaded = Bag<K, Data, Time>.load(text)
+  lot = loaded.all_lots()[0]
+  expect lot.key == key and lot.data == data and lot.arrived == arrived and lot.expires == expires
+  expect loaded.all_receipts() == bag.all_receipts() and loaded.save() == text
+  true
+}
+
+fn is_saved_as_data<Data: Owned + Copy + Equal + Json>(data: Data) -> Bool {
+  is_saved(0, data, 0, none, 0)
+}
+
+// Some of these are one name in two spellings, and some look like the JSON around them.
+table Name  | written: Str {
+  a         | `"a"`
+  escaped_a | `"\u0061"`
+  b         | `"b"`
+  marks     | `"\":{\\"`
+  high_half | `"\ud83d"`
+  low_half  | `"\ude00"`
+}
+
+// One level of JSON, which goes around the levels before it.
+type Layer = list | first_member(Name, Name) | last_member(Name, Name)
+
+fn json_of(layers: [Layer]) -> Text {
+  var text = "0"
+  for layer in layers {
+    text = match layer {
+      :list => "[{text}]"
+      :first_member(name, other) => "\{{name.written}:{text},{other.written}:1\}"
+      :last_member(name, other) => "\{{other.written}:{name.written},{name.written}:{text}\}"
+    }
+  }
+
+  text
+}
+
+data Parcel is Json { label: Tree, papers: Map<Text, RawJson> }
+
+fn expect_saved_unread(text: Str) {
+  expect is_saved_as_data(raw(text))
+  expect is_saved_as_data(json.decode<Open>(`{"name":"x","more":` + text + "\}"))
+  expect is_saved_as_data([Parcel { label: lists(2), papers: Map.of_pairs([("a", raw(text))]) }])
+}
+
+test "any JSON that's kept unread is saved, and loads as it was" (layers: List<Layer>) {
+  expect_saved_unread(json_of(layers))
+}
+
+test "JSON that's kept unread may have any depth" {
+  depth = each(100, 101, 257, 9_997, 9_998, 10_000, 10_001)
+  inside = each("0", `{"a":1,"a":2}`)
+  expect_saved_unread("[".repeat(depth) + inside + "]".repeat(depth))
+}
+
+test "a tree is saved just when it's no more than 100 levels deep" {
+  depth = each(1..300)
+  expect is_saved_as_data(lists(depth)) == (depth <= 100)
+  expect is_saved_as_data(Parcel { label: lists(depth), papers: Map() }) == (depth <= 100)
+}
+
+// Its text reads back as another value if it has a space at an end, and not at all if it's blank.
+data Code { letters: Text }
+
+Code is Shown, FromText {
+  fn text(self) -> Text { @letters }
+  fn read(text: Str) -> Code? {
+    if text.is_blank() { none } else { Code { letters: text.trim() } }
+  }
+}
+
+test "a key or data that's written as its text is saved just when that reads back" (letters: Text) {
+  code = Code { letters }
+  reads_back = not letters.is_blank() and letters == letters.trim()
+  expect is_saved(code, 0, 0, none, 0) == reads_back
+  expect is_saved_as_data(code) == reads_back
+}
+
+type Bit = Int where 0 <= it <= 1
+
+// Its JSON leaves out the hour.
+data Tick { day: Bit, hour: Bit = 0 }
+
+Tick is Ordered
+Tick is Json { skip hour }
+
+test "a key or a time is saved just when its JSON has all of it" (
+  key: Tick,
+  arrived: Tick,
+  expires: Tick?,
+  at: Tick,
+) {
+  hours = key.hour + arrived.hour + (expires?.hour else 0) + at.hour
+  expect is_saved(key, 0, arrived, expires, at) == (hours == 0)
+}
+
+// Day 0 is written as null.
+type Turn = distinct Int
+
+Turn is Json {
+  fn put_to(self, edit out: json.Out, depth: format.Levels) {
+    Json.put_to(if Int(self) == 0 { none } else { some(Int(self)) }, edit out, depth)
+  }
+
+  fn get_from<I: format.Reader of json.In>(edit input: I, _: format.Levels) -> Turn? {
+    Turn((try input.own(own => json.get<Int?>(edit own))) else 0)
+  }
+}
+
+test "a time may be written as null, but not an expiry, which would load as none" (
+  at: Bit,
+  expires: Bit,
+) {
+  expect is_saved(0, 0, Turn(at), Turn(expires), Turn(at)) == (expires != 0)
 }
