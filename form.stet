@@ -4,6 +4,7 @@ import format
 import json { Encoder, Json, RawJson }
 import ./books { Books, SavedLine, SavedLot, SavedReceipt }
 import ./load_refusal { LoadRefusal }
+import ./strict { decode_strict }
 
 const current_version = 1
 
@@ -125,7 +126,7 @@ fn read_form(text: [u8]) -> Form fails LoadRefusal {
       fail LoadRefusal.unknown_version(version.source)
     }
 
-    json.decode_strict<Form>(text)
+    decode_strict<Form>(text)
   } catch json.Error(error) {
     fail :malformed(error.public_message())
   }
@@ -170,7 +171,7 @@ fn read_receipt<Time: Json + Owned>(at: Int, receipt: ReceiptForm) -> SavedRecei
 // The last three parameters say where the value is, for a refusal.
 fn read_value<T: Json + Owned>(written: RawJson, list: Str, at: Int, name: Str) -> T
     fails LoadRefusal {
-  json.decode_strict<T>(written.text()) catch error {
+  decode_strict<T>(written.text()) catch error {
     fail :malformed("\"{list}[{at}].{name}\": {error.public_message()}")
   }
 }
