@@ -10,7 +10,7 @@
 4. I can't return more than my receipt shows, however many times I try, and each unit goes back to the lot that it came from.
 5. The receipts account for every unit that's out of a lot.
 6. Lots are used in the order that I asked for, and no need is refused while what's left of them can meet it.
-7. Whatever I've done with a bag, its save loads, and the loaded bag answers every later call as the original would.
+7. If saving gives me a text, that text loads, and the loaded bag answers every later call as the original would. Saving is refused only for a key, data or time that can't be read back, and then changes nothing.
 8. A loaded bag keeps every rule that any other bag does, whatever text it came from.
 9. A correction of an expiry moves no units. The lot keeps its id, key, data, arrival and counts, and every other lot and every receipt stays as it was.
 10. After a correction, I'm never handed a unit of that lot at or after its new expiry.
@@ -32,7 +32,8 @@
 - `discard_expired` reports its portions in the order of `keys()`, and each key's by expiry.
 - `keys()` lists a key from its first lot on, even while it holds nothing.
 - A discard can't be undone.
-- Loading refuses an unknown member inside a key or a lot's data too, by rule 1.
+- Loading refuses an unknown member inside a key or a lot's data too, by rule 1, unless its record keeps unknown members.
+- A `Tree` counts as JSON that's read, so a name that's repeated in one is refused by rule 1. So is a record's unknown member that itself comes twice, which `json.decode` never lets into a record.
 - What a receipt takes from a lot, for rule 7 of loading, is the sum of all its lines for that lot, whatever has been returned.
 - A number in a save that doesn't fit in an Int is of the wrong type (rule 1 of loading), as are `10.0` and `"10"`.
 - Of several faults in one receipt, the one with the lowest rule is reported, and then the earliest line. So rule 5 on its last line is reported before rule 7 on its first.

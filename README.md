@@ -88,7 +88,15 @@ var pantry = Bag<Text, Text, Int>.load(io.read("pantry.json"))
 ```
 `save` returns JSON text for you to store, and changes nothing. `load` makes a new bag that carries on where that one stopped, with the same ids. It needs no time, and discards nothing.
 
-They work for any bag whose keys, data and times are `Json`, such as text, numbers, dates, moments, `()` and your own records. For other bags, a call of either doesn't compile. Each value is loaded by `json.decode_strict`, so a `RawJson` that repeats a name, or a `Tree` that's over 100 levels deep, is saved but won't load. `save` only fails, with `TooDeep`, if a key or data of a type that contains itself is nested past JSON's limit of 256 levels.
+They work for any bag whose keys, data and times are `Json`, such as text, numbers, dates, moments, `()` and your own records. For other bags, a call of either doesn't compile. JSON that you keep unread, in a `RawJson` or among a record's `json.Unknown` members, may repeat names and have any depth. It loads just as the save has it, though `json.encode` writes a `RawJson` without its spacing.
+
+**A text that `save` returns always loads,** since it reads back each key, data and time as it writes them. If one can't be read back, it fails with a `SaveRefusal`, and you get no text to put over your last save. The refusal names the first such lot, as `:unreadable_lot(lot, part)`, or else the first such receipt, as `:unreadable_receipt(receipt)`. These can't be saved:
+- a `Tree` that's over 100 levels deep, or a value of a type that contains itself and is nested past JSON's limit of 256 levels
+- a key or a time that doesn't read back as an equal value, such as one with a field that its JSON skips
+- data that doesn't read back as a value with the same JSON. Data needn't have `==`, so what its own JSON leaves out, such as a skipped field, isn't missed, and isn't saved.
+- an expiry that's written as `null`, which would load as no expiry
+
+A bag never forgets a lot, so one that can't be saved bars every later save. To try a doubtful value, first save a new bag that has only that.
 
 This is the save of the first example's pantry. The real one has no spaces or line breaks between its members.
 ```json
@@ -113,7 +121,7 @@ When loading, members may come in any order, with any spacing, and `expires` may
 
 | `rule()` | A text is refused if | `LoadRefusal` |
 |-|-|-|
-| 1 | It isn't JSON of this form: it's cut short, or a member is missing, unknown, repeated or of the wrong type. | `:malformed(reason)` |
+| 1 | It isn't JSON of this form: it's cut short, or a member is missing, unknown, repeated or of the wrong type. That goes for a key's or data's members too, but not inside JSON that's kept unread. | `:malformed(reason)` |
 | 2 | Its version isn't 1, whatever form the rest has. | `:unknown_version(version)` |
 | 3 | The ids of its lots, or of its receipts, don't count up from 0. | `:bad_lot(lot, fault)`, `:wrong_receipt_id(receipt)` |
 | 4 | A lot has a negative count, or its held, withdrawn and discarded don't add up to its received, or its key's received units no longer fit in an Int. | `:bad_lot(lot, fault)` |
@@ -150,7 +158,7 @@ Saving and loading take time roughly in proportion to the text: under a second f
 - **A bag's own lots and receipts never break rules 3 to 8 of loading,** whatever you've done with it.
 - **No call on a bag panics or runs forever,** whatever its arguments or the text that's loaded, unless the bag outgrows its memory or a key gets to 2^48 lots.
 
-**It isn't proved that a save gives you your bag back.** That `save` writes every lot and receipt correctly, and that `load` reads just what the text says, are only tested. "Saving and loading" names the data that's saved but won't load.
+**It isn't proved that a save gives you your bag back.** That `save` writes every lot and receipt correctly, and that `load` reads just what the text says, are only tested. That each key, data and time reads back is checked on every save.
 
 The proofs cover every call for two kinds of bag, `Bag<Int, Text, Int>` and `Bag<Text, Text, Moment>` (proved.stet). They rely on the claims of std and of the `sorted` package. If you run `stet prove`, it says "Not proved" of the lines that the demo doesn't call. That's only about the demo's kind of bag, and `stet prove proved.stet` covers those lines.
 

@@ -4,12 +4,18 @@ import format
 import json { Encoder, Json, RawJson }
 import ./books { Books, SavedLine, SavedLot, SavedReceipt }
 import ./load_refusal { LoadRefusal }
+import ./lot { LotId }
+import ./receipt { ReceiptId }
+import ./save_refusal { SaveRefusal }
 import ./strict { decode_strict }
 
 const current_version = 1
+const no_expiry = "null"
 
-internal fn write_books<K: Json, Data: Json, Time: Json>(books: Books<K, read Data, Time>) -> Text
-    fails TooDeep {
+// Refuses books with a key, data or time that `read_books` wouldn't give back.
+internal fn write_books<K: Json + Owned + Equal, Data: Json + Owned, Time: Json + Owned + Equal>(
+  books: Books<K, read Data, Time>,
+) -> Text fails SaveRefusal {
   var out = Encoder.new()
   out.open_object()
   write_int(edit out, "version", current_version)
@@ -19,23 +25,33 @@ internal fn write_books<K: Json, Data: Json, Time: Json>(books: Books<K, read Da
   out.finish()
 }
 
-fn write_lot<K: Json, Data: Json, Time: Json>(edit out: Encoder, lot: SavedLot<K, read Data, Time>)
-    fails TooDeep {
+fn write_lot<K: Json + Owned + Equal, Data: Json + Owned, Time: Json + Owned + Equal>(
+  edit out: Encoder,
+  lot: SavedLot<K, read Data, Time>,
+) fails SaveRefusal {
+  id = LotId(lot.id)
   write_int(edit out, "id", lot.id)
-  write_value(edit out, "key", lot.key)
-  write_value<Data>(edit out, "data", lot.data)
-  write_value(edit out, "arrived", lot.arrived)
-  if lot.expires is some(expiry) { write_value(edit out, "expires", expiry) }
+  write_json(edit out, "key", json_of(lot.key) else fail :unreadable_lot(id, :key))
+  write_json(edit out, "data", json_of_data<Data>(lot.data) else fail :unreadable_lot(id, :data))
+  write_json(edit out, "arrived", json_of(lot.arrived) else fail :unreadable_lot(id, :arrival))
+  if lot.expires is some(expiry) {
+    written = json_of(expiry) else fail :unreadable_lot(id, :expiry)
+    if written == no_expiry { fail :unreadable_lot(id, :expiry) }
+    write_json(edit out, "expires", written)
+  }
+
   write_int(edit out, "received", lot.received)
   write_int(edit out, "held", lot.held)
   write_int(edit out, "withdrawn", lot.withdrawn)
   write_int(edit out, "discarded", lot.discarded)
 }
 
-fn write_receipt<Time: Json>(edit out: Encoder, receipt: SavedReceipt<Time>) fails TooDeep {
+fn write_receipt<Time: Json + Owned + Equal>(edit out: Encoder, receipt: SavedReceipt<Time>)
+    fails SaveRefusal {
+  id = ReceiptId(receipt.id)
   write_int(edit out, "id", receipt.id)
-  write_value(edit out, "at", receipt.at)
-  write_value(edit out, "note", receipt.note)
+  write_json(edit out, "at", json_of(receipt.at) else fail :unreadable_receipt(id))
+  write_json(edit out, "note", json.encode(receipt.note))
   write_list(edit out, "lines", receipt.lines, (list, line) => {
     write_int(edit list, "need", line.need)
     write_int(edit list, "lot", line.lot)
@@ -67,9 +83,29 @@ fn write_int(edit out: Encoder, name: Str, number: Int) {
   out.add_int(number)
 }
 
-fn write_value<T: Json>(edit out: Encoder, name: Str, value: T) fails TooDeep {
+fn write_json(edit out: Encoder, name: Str, value: Str) {
   out.add_name(name)
-  out.add_value(json.encode_deep(value), (written, text) => text.add(written))
+  out.add_value(value, (written, text) => text.add(written))
+}
+
+// A key's or a time's JSON, or none if that wouldn't load as an equal value.
+fn json_of<T: Json + Owned + Equal>(value: T) -> Text? {
+  {
+    written = json.encode_deep(value)
+    if decode_strict<T>(written) == value { written } else { none }
+  } catch _ {
+    none
+  }
+}
+
+// The same for a lot's data. That may have no `==`, so it's compared by its JSON.
+fn json_of_data<T: Json + Owned>(value: T) -> Text? {
+  {
+    written = json.encode_deep(value)
+    if json.encode_deep(decode_strict<T>(written)) == written { written } else { none }
+  } catch _ {
+    none
+  }
 }
 
 // A text is first read into these records, and then each key, data and time is read by itself. In a
@@ -141,7 +177,7 @@ fn read_lot<K: Json + Owned, Data: Json + Owned, Time: Json + Owned>(
     key: read_value<K>(lot.key, "lots", at, "key"),
     data: read_value<Data>(lot.data, "lots", at, "data"),
     arrived: read_value<Time>(lot.arrived, "lots", at, "arrived"),
-    expires: if lot.expires is some(expiry) and expiry.text() != "null" {
+    expires: if lot.expires is some(expiry) and expiry.text() != no_expiry {
       some(read_value<Time>(expiry, "lots", at, "expires"))
     } else {
       none

@@ -14,6 +14,7 @@ import ./receipt as receipt_types {
   Scope, are_returned_last_first, are_taken_before, destinations_in, is_in, outstanding_in,
 }
 import ./refusal as refusal_types
+import ./save_refusal
 import ./shelf as shelf_types { Queue, Shelves, are_by_expiry, goes_before, is_among, rank }
 
 pub type LotId = lot_types.LotId
@@ -31,6 +32,8 @@ pub type Destination<Time: Plain> = receipt_types.Destination<Time>
 pub type Refusal<K: Owned> = refusal_types.Refusal<K>
 pub type Shortage<K: Owned> = refusal_types.Shortage<K>
 pub type Excess = refusal_types.Excess
+pub type SaveRefusal = save_refusal.SaveRefusal
+pub type LotPart = save_refusal.LotPart
 pub type LoadRefusal = load_refusal.LoadRefusal
 pub type LotFault = load_refusal.LotFault
 pub type LineFault = load_refusal.LineFault
@@ -491,11 +494,11 @@ pub fn Bag.destinations(self, id: LotId) -> List<Destination<Time>>? {
   @ledger.destinations(id)
 }
 
-// Returns the bag as JSON text, for the caller to store. It can only fail if a key or a lot's data
-// is of a type that contains itself, and is nested too deeply to be read back.
+// Returns the bag as JSON text, for the caller to store. It's refused if a key, data or time
+// couldn't be read back, so a text that it returns always loads.
 pub fn Bag.save<K: Key + Copy + Owned + Json, Data: Owned + Json, Time: Plain + Key + Ordered + Json>(
   self,
-) -> Text fails TooDeep {
+) -> Text fails SaveRefusal {
   write_books(books_of(@ledger.lots, @ledger.receipts))
 }
 

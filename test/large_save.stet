@@ -1,6 +1,7 @@
 // Saves and loads large bags of several shapes, and loads texts that are large in other ways. Each
 // has 10 seconds, where work that grew with the square of the text would take minutes.
 
+import json { RawJson }
 import lotbag { Bag, Need }
 
 const size = 200_000
@@ -51,6 +52,18 @@ fn check_refused(what: Str, text: Str, rule: Int) {
   check(timed("refuse {what}", () => rule_broken_by(text)) == rule, "the rule for {what}")
 }
 
+// Its lots' data is unread JSON, in which every object repeats a name.
+fn save_and_load_repeats(lot_count: Int, objects_each: Int) {
+  text = `{"a":1,"a":`.repeat(objects_each) + "2" + "\}".repeat(objects_each)
+  data = RawJson.read_json(text) else panic("it's JSON")
+  var bag = Bag<Text, RawJson, Int>.new()
+  for n in 0..lot_count { bag.add("ore", 1, data, arrived: n) }
+
+  what = "save and load {lot_count} lots of {objects_each} repeats"
+  loaded = timed(what, () => Bag<Text, RawJson, Int>.load(bag.save()))
+  check(loaded.all_lots().count(lot => lot.data == data) == lot_count, "the unread data")
+}
+
 fn main() {
   for shape in Shape.all {
     bag = stock_of(shape)
@@ -58,6 +71,9 @@ fn main() {
     check(loaded.keys().sum(key => loaded.available(key, 0)) == 2 * size, "what's available")
     check(loaded.save() == bag.save(), "the second save")
   }
+
+  save_and_load_repeats(size, 1)
+  save_and_load_repeats(1, 5 * size)
 
   digits = "9".repeat(10_000_000)
   check_refused("a long version", `{"version":` + digits + "\}", 2)

@@ -2,7 +2,7 @@
 
 import format
 import json { Json, RawJson, Tree }
-import lotbag { Bag, LotId }
+import lotbag { Bag, LotId, LotPart, ReceiptId, SaveRefusal }
 
 fn raw(text: Str) -> RawJson {
   RawJson.read_json(text) else panic("the test's text is JSON")
@@ -59,8 +59,8 @@ test "a tree that's too deep to load isn't saved" {
 
   bag.add("ore", 1, lists(101), arrived: 1)
   bag.add("ore", 1, lists(300), arrived: 1)
-  text = bag.save() catch _ { return }
-  expect Trees.load(text).all_lots().map(lot => lot.data) == [lists(100), lists(101), lists(300)]
+  expect bag.save() fails :unreadable_lot(1, :data)
+  expect bag.all_lots().map(lot => lot.data) == [lists(100), lists(101), lists(300)]
 }
 
 // Returns whether a bag of these values is saved. If it is, the save has to give them all back.
@@ -190,4 +190,41 @@ test "a time may be written as null, but not an expiry, which would load as none
   expires: Bit,
 ) {
   expect is_saved(0, 0, Turn(at), Turn(expires), Turn(at)) == (expires != 0)
+}
+
+test "a refusal names the first lot that can't be read back, or else the first receipt" {
+  good = Tick { day: 0 }
+  bad = Tick { day: 0, hour: 1 }
+  code = Code { letters: "A7" }
+  var bag = Bag<Tick, Code, Tick>.new()
+  bag.add(good, 1, code, good)
+  for at in [good, bad, bad] { bag.withdraw(good, 0, at) }
+  expect bag.save() fails :unreadable_receipt(1)
+
+  part = each(LotPart.all)
+  match part {
+    :key => bag.add(bad, 0, code, good)
+    :data => bag.add(good, 0, Code { letters: "" }, good)
+    :arrival => bag.add(good, 0, code, bad)
+    :expiry => bag.add(good, 0, code, good, expires: bad)
+  }
+
+  bag.add(bad, 1, code, bad)
+  expect bag.save() fails SaveRefusal.unreadable_lot(LotId(1), part)
+}
+
+test "a refusal to save says what couldn't be read back" {
+  expect "{SaveRefusal.unreadable_lot(LotId(1), :data)}"
+    == "lot 1: its data couldn't be read back from a save"
+  expect "{SaveRefusal.unreadable_receipt(ReceiptId(2))}"
+    == "receipt 2: its time couldn't be read back from a save"
+}
+
+test "unread JSON is saved without its spacing, but an unknown member keeps its own" {
+  var bag = Bag<Text, (RawJson, Open), Int>.new()
+  spaced = "\{ \"a\": 1,\n\t\"a\": 2 \}"
+  bag.add("eggs", 6, (raw(spaced), json.decode<Open>(`{"name":"x","more":` + spaced + "\}")), 1)
+  text = bag.save()
+  expect text.contains(`"data":[{"a":1,"a":2},{"name":"x","more":{ "a": 1,  "a": 2 }}]`)
+  expect Bag<Text, (RawJson, Open), Int>.load(text).save() == text
 }

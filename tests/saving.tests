@@ -65,5 +65,5 @@ fn nested(depth: Int) -> Crate {
 
 test "data may contain itself, but isn't saved if it's too deep to be read back" {
   expect save_of_one(0, nested(1), 1).contains(`"data":{"inside":[{"inside":[]}]},`)
-  expect save_of_one(0, nested(300), 1) fails TooDeep {}
+  expect save_of_one(0, nested(300), 1) fails :unreadable_lot(0, :data)
 }
