@@ -1,7 +1,7 @@
 # Notes
 
 ## Open questions about the spec
-- **May a lot's expiry be corrected to a time at or before a withdrawal that took from it?** We say no: it's refused, and the refusal names the receipt. The ticket allows any earlier expiry, but that receipt would then show units handed out of an expired lot (rule 2 below), and the bag's save would be refused by rule 7 of loading (against rule 7 below). So if eggs were taken on day 5, and you then learn that they expired on day 4, the earliest that you can record is day 6. To stop their use on day 5 itself, discard them. The alternative is to accept it, and either drop the expiry check from rule 7 of loading, or save each lot's earlier expiries in a new version of the form.
+None.
 
 ## Rules that must always hold
 1. No unit appears or vanishes. For every lot, the units held, withdrawn and discarded add up to the units received.
@@ -14,6 +14,7 @@
 8. A loaded bag keeps every rule that any other bag does, whatever text it came from.
 9. A correction of an expiry moves no units. The lot keeps its id, key, data, arrival and counts, and every other lot and every receipt stays as it was.
 10. After a correction, I'm never handed a unit of that lot at or after its new expiry.
+11. A lot's expiry can't be corrected to a time at or before a withdrawal that took from it. That's refused, and the refusal names the receipt.
 
 ## Other rules
 - A lot isn't usable at the very time of its expiry.

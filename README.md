@@ -45,7 +45,7 @@ A `Bag<K, Data, Time>` has keys of type K, and keeps a Data of any type with eac
 | `give_back(receipt, key, quantity)` | Returns units to their lots, the last taken first, and says which lots those were. |
 | `give_back_to_lot(receipt, lot, quantity)` | Returns units to one lot. Use it when you know which lot they came from. |
 | `give_back_all(receipt)` | Returns all that's still out on a receipt. |
-| `discard(lot, quantity)`, `discard_expired(now)` | Write units off. An expired lot's units count as held until then. |
+| `discard(lot, quantity)`, `discard_expired(now)` | Write units off. An expired lot's units count as held until then. Units that are returned later are held again: see "Recalling a lot". |
 | `correct_expiry(lot, expires)` | Gives a lot a new expiry, or `none`, and returns the one that it had. See "Correcting an expiry". |
 | `destinations(lot)` | Says which receipts took a lot's units, and how many came back. |
 | `available(key, now)` | Says how many units could be withdrawn. |
@@ -77,7 +77,25 @@ pantry.correct_expiry(brook, 3)     // This is refused, since the cake took from
 ```
 A correction moves no units, and needs no time. From then on the lot goes by its new expiry in every call and in a save, and so do units that are returned to it. The lot may have expired, or hold nothing. Discarded units stay discarded.
 
-**The new expiry has to be after each withdrawal from that lot,** even one that has been returned. Otherwise a receipt would show units of an expired lot, and the save wouldn't load (rule 7 below). The refusal is `:expiry_too_early(lot, receipt)`. It names the lot's receipt with the latest time, so any expiry after that receipt's `at` will do. To stop a lot's use sooner than that, discard what it holds.
+**The new expiry has to be after each withdrawal from that lot,** even one that has been returned. Otherwise a receipt would show units of an expired lot, and the save wouldn't load (rule 7 below). The refusal is `:expiry_too_early(lot, receipt)`. It names the lot's receipt with the latest time, so any expiry after that receipt's `at` will do. To stop a lot's use sooner than that, recall it. Discarding it once isn't enough, since **units that are returned later are held again, and can be handed out.**
+
+So check the times that you pass. **A withdrawal with a mistyped late time bars every expiry up to that time, for good,** for each lot that it took from, even once it's returned. After one on day 5000, those lots can't be made to expire before day 5001.
+
+## Recalling a lot
+The bag doesn't know why you discard. Returned units are held again even in a lot that you've emptied, so a recall has to go on for as long as units can come back.
+1. Keep a `Set<LotId>` of the recalled lots, and add this one. The bag's save doesn't have that set, so store it with the save.
+2. Call `discard_recalled`, below. `destinations(lot)` then says who has the rest.
+3. When that lot's units come back, return them with `give_back_to_lot`. `give_back` goes by the receipt's last lines, and may put them in a lot that's still in use.
+4. After **every** return, of any kind, call `discard_recalled` again before anything is withdrawn.
+
+```stet
+// Call this when you recall a lot, and again after every return.
+pub fn discard_recalled(edit pantry: Pantry, recalled: Set<LotId>) {
+  for id in recalled {
+    pantry.discard(id, pantry.lot(id)?.counts.held else panic("the id came from this pantry"))
+  }
+}
+```
 
 ## Saving and loading
 ```stet

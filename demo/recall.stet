@@ -4,6 +4,9 @@ import lotbag { Bag, LotId }
 
 type Pantry = Bag<Text, Text, Int>
 
-pub fn discard_held(edit pantry: Pantry, id: LotId) {
-  pantry.discard(id, pantry.lot(id)?.counts.held else panic("the id came from this pantry"))
+// Call this when you recall a lot, and again after every return.
+pub fn discard_recalled(edit pantry: Pantry, recalled: Set<LotId>) {
+  for id in recalled {
+    pantry.discard(id, pantry.lot(id)?.counts.held else panic("the id came from this pantry"))
+  }
 }

@@ -1,7 +1,7 @@
 // Checks that the README's steps for a recall keep a lot out of use.
 
 import lotbag { Bag, Destination, LotId, Need, ReceiptId, Refusal }
-import /demo/recall { discard_held }
+import /demo/recall { discard_recalled }
 
 type Pantry = Bag<Text, Text, Int>
 type Refused = Refusal<Text>
@@ -12,8 +12,10 @@ test "a recalled lot's units aren't handed out again when they come back" {
   receipt = pantry.withdraw("eggs", 2, now: 5).id
   expect pantry.correct_expiry(eggs, 4) fails :expiry_too_early(0, 0)
 
-  discard_held(edit pantry, eggs)
-  pantry.give_back(receipt, "eggs", 2)
+  recalled = Set.of([eggs])
+  discard_recalled(edit pantry, recalled)
+  pantry.give_back_to_lot(receipt, eggs, 2)
+  discard_recalled(edit pantry, recalled)
 
   expect pantry.available("eggs", 5) == 0 and pantry.available("eggs", 6) == 0
   counts = (try pantry.lot(eggs)).counts
@@ -42,10 +44,7 @@ fn recent(pantry: Pantry, pick: Pick) -> ReceiptId {
 // Takes one step, as a reader of the README would.
 fn follow(edit pantry: Pantry, edit recalled: Set<LotId>, step: Step) {
   match step {
-    :recall(lot) => {
-      recalled.add(LotId(lot))
-      discard_held(edit pantry, LotId(lot))
-    }
+    :recall(lot) => recalled.add(LotId(lot))
     :withdraw(amount, day, lot) =>
       pantry.withdraw("eggs", amount, day, choice: :preferring([LotId(lot)]))
     :give_back(receipt, amount) => pantry.give_back(recent(pantry, receipt), "eggs", amount)
@@ -54,6 +53,10 @@ fn follow(edit pantry: Pantry, edit recalled: Set<LotId>, step: Step) {
     :give_back_all(receipt) => pantry.give_back_all(recent(pantry, receipt))
     :correct_expiry(lot, expires) => pantry.correct_expiry(LotId(lot), expires)
     :save_and_load => pantry = Pantry.load(pantry.save())
+  }
+
+  if step is :recall(_) | :give_back(_, _) | :give_back_to_lot(_, _) | :give_back_all(_) {
+    discard_recalled(edit pantry, recalled)
   }
 }
 
