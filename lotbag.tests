@@ -157,6 +157,22 @@ test "if one key is short, nothing is taken from any" {
   expect split(pantry.counts("milk")) == (14, 0, 0) and pantry.all_receipts().is_empty()
 }
 
+test "a refusal counts neither what has expired nor what the earlier needs take" {
+  var purse = Pantry.new()
+  purse.add("gold", 5, "", arrived: 1, expires: 4)
+  purse.add("gold", 3, "", arrived: 2)
+  purse.add("gold", 4, "", arrived: 3)
+  first = Need<Text> { key: "gold", quantity: 2 }
+  shortage = Shortage<Text> { need: 1, key: "gold", wanted: 6, available: 5 }
+  expect purse.withdraw_all([first, Need { ..first, quantity: 6 }], now: 4) fails :not_enough(
+    shortage
+  )
+
+  lines = purse.withdraw_all([first, Need { ..first, quantity: 5 }], now: 4).lines
+  expect lines.map(line => (line.need, Int(line.lot), Int(line.taken)))
+    == [(0, 1, 2), (1, 1, 1), (1, 2, 4)]
+}
+
 test "two needs of one key can't be given the same units" {
   var pantry = dairy()
   eight = Need<Text> { key: "milk", quantity: 8 }

@@ -1,7 +1,7 @@
 // Runs a large bag through each call, and prints how long that took. A call whose cost grew with
 // the size of the bag would keep this running for hours.
 
-import lotbag { Bag, LotId, Need, Order, ReceiptId }
+import lotbag { Bag, LotId, Need, Order, ReceiptId, Shortage }
 import random
 
 const lot_count = 500_000
@@ -38,6 +38,33 @@ fn correct_a_busy_lot() {
   for day in 0..lot_count { bag.withdraw("ore", 1, now: day) }
   timed("correct a lot that has {lot_count} receipts", () => bag.correct_expiry(lot, lot_count))
   check(bag.lot(lot)?.expires == lot_count, "the busy lot's expiry")
+}
+
+// Takes each turn, and gives up as soon as they've taken 10 seconds.
+fn timed_turns<E>(what: Str, turns: Int, take_turn: fn(Int) fails E) fails E {
+  start = Clock.monotonic()
+  timed(what, () => {
+    for turn in 0..turns {
+      take_turn(turn)
+      check(Clock.monotonic() - start < 10s, "the time that it took to {what}")
+    }
+  })
+}
+
+fn save_up_gold() {
+  price = 100_000
+  var bag = Stock.new()
+  timed_turns("try each turn to withdraw {price}", price, turn => {
+    bag.add("gold", 1, 0, arrived: turn)
+    receipt = bag.withdraw("gold", price, now: turn) catch refusal {
+      shortage = Shortage<Text> { need: 0, key: "gold", wanted: price, available: turn + 1 }
+      return check(refusal == :not_enough(shortage), "the refusal on turn {turn}")
+    }
+
+    check(turn == price - 1 and receipt.id == ReceiptId(0), "the turn that's met")
+  })
+
+  check(bag.receipt(ReceiptId(0))?.lines.size == price, "the lines of the last try")
 }
 
 fn main() {
@@ -83,4 +110,5 @@ fn main() {
 
   correct_every_lot()
   correct_a_busy_lot()
+  save_up_gold()
 }
