@@ -1,7 +1,7 @@
 // Checks that a call's time doesn't grow with what it has no need to look at. Each time is compared
 // with another from the same run, so the machine's speed doesn't matter.
 
-import lotbag { Bag, LotId, Need, Order, ReceiptId }
+import lotbag { Bag, Choice, LotId, Need, Order, ReceiptId, Refusal }
 
 type Stock = Bag<Int, (), Int>
 
@@ -176,8 +176,100 @@ fn batch_keeps_pace(mix: Mix, order: Order, single_lot: Bool) -> Bool {
   keeps_pace("{mix.name} needs by {order.name}, single_lot: {single_lot}", time, usual)
 }
 
+const gem = 1   // A key with one lot, of 5.
+const salt = 2  // A key with none.
+
+// How a withdrawal comes to be short, though the ore has many lots.
+type Shortfall =
+  | more_than_is_held
+  | more_than_an_int
+  | preferring
+  | only_with_the_expired
+  | second_need
+  | another_key
+  | another_keys_listed_lot
+  | before_a_negative_need
+  | before_a_single_lot
+  | after_a_listed_lot
+  | after_another_keys_single_lot
+
+// The ore has `usable` lots of 1, from lot 2 on, and lot 1 has expired.
+fn needs_of(shortfall: Shortfall, usable: Int, order: Order) -> List<Need<Int>> {
+  all = Need<Int> { key: ore, quantity: usable, order }
+  one = Need<Int> { ..all, quantity: 1 }
+  too_many = Need<Int> { ..all, quantity: usable + 101 }
+  match shortfall {
+    :more_than_is_held => [too_many]
+    :more_than_an_int => [one, Need { ..all, quantity: Int.max_value() }]
+    :preferring => [Need { ..too_many, choice: :preferring([LotId(2), LotId(1), LotId(2)]) }]
+    :only_with_the_expired => [Need { ..all, quantity: usable + 1 }]
+    :second_need => [all, one]
+    :another_key => [all, Need { ..one, key: salt }]
+    :another_keys_listed_lot => [all, Need { key: gem, quantity: 6, choice: :only([LotId(0)]) }]
+    :before_a_negative_need => [too_many, Need { ..all, quantity: -usable - 101 }]
+    :before_a_single_lot => [too_many, Need { ..one, single_lot: true }]
+    :after_a_listed_lot => [Need { ..one, choice: :only([LotId(2)]) }, all]
+    :after_another_keys_single_lot => [all, Need { key: gem, quantity: 2, single_lot: true }, one]
+  }
+}
+
+fn time_of_refusals(shortfall: Shortfall, usable: Int, order: Order) -> Duration {
+  var bag = Stock.new()
+  bag.add(gem, 5, (), arrived: 0)
+  bag.add(ore, 100, (), arrived: 0, expires: 1)
+  for n in 0..usable {
+    bag.add(ore, 1, (), arrived: n, expires: if n % 2 == 0 { 9 } else { none })
+  }
+
+  needs = needs_of(shortfall, usable, order)
+  time_of(() => {
+    for now in 1..9 {
+      check(is_short(() => _ = bag.preview(needs, now)))
+      check(is_short(() => bag.withdraw_all(needs, now)))
+    }
+  })
+}
+
+fn is_short(call: fn() fails Refusal<Int>) -> Bool {
+  call() catch refusal { return refusal is :not_enough(_) }
+  false
+}
+
+fn refusals_ignore_usable_lots() -> Bool {
+  var passes = true
+  for shortfall in Shortfall.all {
+    for order in Order.all {
+      time = time_of_refusals(shortfall, clutter_size, order)
+      usual = time_of_refusals(shortfall, 10, order)
+      if not keeps_pace("refusing {shortfall.name} by {order.name}", time, usual) { passes = false }
+    }
+  }
+
+  passes
+}
+
+// The need's lot comes before all of the expired ones, so a withdrawal has no cause to count them.
+fn time_among_expired(expired: Int, choice: Choice) -> Duration {
+  var bag = Stock.new()
+  bag.add(ore, Int.max_value() / 2, (), arrived: 0)
+  for _ in 0..expired { bag.add(ore, 1, (), arrived: 1, expires: 1) }
+  time_of(() => {
+    for _ in 0..repeats { bag.withdraw(ore, 1_000_000, now: 1, choice: choice) }
+  })
+}
+
+fn withdrawals_ignore_later_expired_lots() -> Bool {
+  choices: List<Choice> = [:any_lot, :preferring([LotId(0)]), :only([LotId(0)])]
+  choices.all(choice => {
+    time = time_among_expired(clutter_size, choice)
+    keeps_pace("withdrawing among expired lots", time, time_among_expired(0, choice))
+  })
+}
+
 fn main() -> u8 {
   var passes = calls_ignore_clutter()
+  if not refusals_ignore_usable_lots() { passes = false }
+  if not withdrawals_ignore_later_expired_lots() { passes = false }
   for mix in Mix.all {
     for order in Order.all {
       for single_lot in [false, true] {
