@@ -1,7 +1,7 @@
 # Notes
 
 ## Open questions about the spec
-None.
+- **May a refusal be slowed by the lots that earlier needs would take, when a later need has `:only`?** We say yes, as it may for `single_lot`. Whether that need is met, and the number in its refusal, depend on which lots those needs empty, and finding that means going through them. Avoiding it would take running totals in each key's queues, which every add and withdrawal would pay for. README.md's costs say when this happens.
 
 ## Rules that must always hold
 1. No unit appears or vanishes. For every lot, the units held, withdrawn and discarded add up to the units received.
@@ -27,6 +27,8 @@ None.
 - A withdrawal never rearranges its needs. One that names a key twice, with `single_lot` or a `choice`, can be refused though another order would have worked.
 - A bag doesn't notice an id from another bag, and takes it for its own lot or receipt of that number.
 - Three cases may take time that grows with the square of the calls, at 4 to 10 seconds for 40,000: `single_lot` withdrawals that each leave a remnant too small for the next, returning a huge receipt one key or one lot at a time, and withdrawing or calling `available` while expired lots pile up.
+- So may refused `single_lot` withdrawals (18 seconds for 40,000), and one withdrawal with `single_lot` needs of many sizes (9 seconds for 40,000, and 80 for 100,000).
+- `destinations` copies a receipt's note for each of its lines. So tracing a lot that has 100,000 lines on a receipt with a 10 KB note takes 1 GB.
 - A returned unit counts as held again, with its lot's arrival and the expiry that its lot has now. A return to an expired lot is accepted, and those units can then only be discarded, unless the lot is given a later expiry.
 - A listed lot that's unknown or under another key gets the withdrawal refused, even if it wouldn't have been needed. One that's empty, expired or listed twice is passed over.
 - A refusal reports the first need that couldn't be met. Its numbers count only what the earlier needs left, in the lots that this need may use.

@@ -151,9 +151,10 @@ When loading, members may come in any order, with any spacing, and `expires` may
 A lot, a receipt or a line is given by its place in the text, from 0. A `LotFault` or a `LineFault` has a case for each thing that can be wrong (load_refusal.stet), and the message says all of that, as in "receipt 0, line 2: there's no such lot". Of several faults you get the first, looking at the lots in order (3, 4), then the receipts in order (3, 5, 6, 7), then rule 8 by lot.
 
 ## Costs
-With half a million lots under one key, an add, a small withdrawal or a return takes 2 or 3 microseconds. Keys and lots that hold nothing don't slow a call down, and nor do other receipts. These do:
+With half a million lots under one key, an add, a small withdrawal or a return takes 2 or 3 microseconds. Keys and lots that hold nothing don't slow a call down, and nor do other receipts. A withdrawal or preview that asks for more than a key has is refused without going through the usable lots. These do slow a call:
 - A withdrawal steps over its key's lots that are expired but not yet discarded, and so does `available`. So call `discard_expired` now and then, which only looks at the lots that have expired.
 - With `single_lot`, it also steps over the lots that are too small or that its earlier needs used up, once for each different quantity that it asks for.
+- A need with `single_lot` or `:only` depends on which lots the earlier needs take. So a withdrawal that's refused may first go through the lots for the needs before that one. If some key has too little in all, it does so only for earlier needs of the same key.
 - A return looks at each line of its receipt.
 - A correction looks at each line that took from its lot, which took 5 ms for half a million. Correcting each of 200,000 lots under one key took a quarter of a second in all.
 
@@ -188,4 +189,4 @@ The rest is only tested, mostly against a model that moves one unit at a time:
 - that a loaded bag answers every later call just as the original would
 - which of a text's faults is reported
 - other types of key, data and time, for which indexes and sums are checked at run time
-- that a call isn't slowed by empty keys and lots, or by other receipts, nor a correction by any other lot (test/growth.stet and test/large.stet), and the time that saving and loading take (test/large_save.stet)
+- that a call isn't slowed by empty keys and lots, or by other receipts, nor a refusal by its key's usable lots, nor a correction by any other lot (test/growth.stet and test/large.stet), and the time that saving and loading take (test/large_save.stet)

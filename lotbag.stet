@@ -9,7 +9,10 @@ import ./form { read_books, write_books }
 import ./ledger { Ledger, are_totals, are_withdrawn, is_from_usable_lot }
 import ./load_refusal
 import ./lot as lot_types { expired_units, portions_add_up_by_lot, units_of }
-import ./plan as plan_types { are_in_order, are_in_stock, is_blocked, is_well_formed, meets, plan }
+import ./plan as plan_types {
+  are_in_order, are_in_stock, demand, is_blocked, is_overdrawn, is_shortage, is_well_formed, meets,
+  plan, stock, trial_of, wanted_by_key,
+}
 import ./receipt as receipt_types {
   Scope, are_returned_last_first, are_taken_before, destinations_in, is_in, outstanding_in,
 }
@@ -125,9 +128,12 @@ pub fn Bag.withdraw_all(
     result.lines.all(line => is_from_usable_lot(line, @all_lots(), now))
   }
 
-  // It's refused only if a need can't be met from what the earlier ones leave. So plain needs
-  // aren't refused while there's enough.
-  claim if fails { is_blocked(needs, (old self).all_lots(), now) }
+  // It's refused only if a need can't be met from what the earlier ones leave, lot by lot or by
+  // its key's total. So plain needs aren't refused while there's enough.
+  claim if fails {
+    is_blocked(needs, (old self).all_lots(), now) or is_overdrawn(needs, (old self).all_lots(), now)
+  }
+
   claim if are_in_stock(needs, (old self).all_lots(), now) { succeeds }
 
   // A wrong lot in a list is always noticed.
@@ -165,7 +171,67 @@ pub fn Bag.withdraw_all(
 
 // Returns the lines that `withdraw_all` would put on its receipt, or fails as it would.
 pub fn Bag.preview(self, needs: [Need<K>], now: Time) -> List<Line<K>> fails Refusal<K> {
+  if @first_shortage(needs, now) is some(shortage) {
+    // It will be refused, but perhaps for another reason first.
+    _ = plan(trial_of(needs[..=shortage.need]), @ledger.lots, @shelves, now)
+    fail :not_enough(shortage)
+  }
+
   plan(needs, @ledger.lots, @shelves, now)
+}
+
+// Looks for the first need that asks for more than its key has left, going by the keys' totals. It
+// doesn't look where that would save no time.
+fn Bag.first_shortage(self, needs: [Need<K>], now: Time) -> Shortage<K>? {
+  claim if result is some(shortage) { is_shortage(shortage, needs, @all_lots(), now) }
+
+  if needs.all(need => need.is_choosy()) { return none }
+
+  var left_by_key = Map<K, Int>()
+  for key, wanted in wanted_by_key(needs) {
+    invariant every each: K {
+      if left_by_key.get(each) is some(left) { left == stock(each, @all_lots(), Map(), now) }
+    }
+
+    if not @is_plainly_stocked(key, wanted, now) { left_by_key[key] = @available(key, now) }
+  }
+
+  for position, need in needs {
+    invariant needs[..position].all(earlier => earlier.quantity >= 0)
+    invariant every key: K {
+      if left_by_key.get(key) is some(left) {
+        left == stock(key, @all_lots(), Map(), now) - demand(key, needs[..position])
+      }
+    }
+
+    if need.quantity < 0 { return none }
+    edit left = left_by_key.get(need.key) else continue
+    if need.quantity > left {
+      return Shortage { need: position, key: need.key, wanted: need.quantity, available: left }
+    }
+
+    left -= need.quantity
+  }
+
+  none
+}
+
+// Says whether the lots that expire last have enough, reading one for each lot that has expired.
+// That spares a call of `available`, which steps over expired lots that a withdrawal may not reach.
+fn Bag.is_plainly_stocked(self, key: K, wanted: Int, now: Time) -> Bool {
+  queue = @shelves.queue(key, :earliest_expiry) else return false
+  var missing = wanted, from_first = queue.iter()
+  for entry in queue.iter().descending() {
+    lot = @ledger.lots[Int(entry.key.lot)]
+    if lot.is_expired(now) { break }
+    if missing <= lot.counts.held { return true }
+    missing -= lot.counts.held
+
+    early = from_first.next() else break
+    if not @ledger.lots[Int(early.key.lot)].is_expired(now) { break }
+  }
+
+  false
 }
 
 // Returns units of a key to the lots that a receipt took them from, and says which those were. The

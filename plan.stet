@@ -24,6 +24,33 @@ pub data Need<K: Owned> {
   choice: Choice = :any_lot,
 }
 
+// Whether it matters which lots the units are in, so that it can be refused though its key has
+// enough.
+internal fn Need.is_choosy(self) -> Bool { @single_lot or @choice is :only(_) }
+
+// The units that the needs ask of each key. A total stops at the most that a key could hold.
+internal fn wanted_by_key<K: Key + Copy + Owned>(needs: [Need<K>]) -> Map<K, Int> {
+  var totals = Map<K, Int>()
+  for need in needs {
+    edit total = totals.get_or_insert(need.key, 0)
+    if need.quantity > 0 { total = total.saturating_add(need.quantity) }
+  }
+
+  totals
+}
+
+// Returns needs that are refused as these are, for a wrong lot in a list or for being choosy, but
+// that read few lots. A need only keeps its quantity if that could affect a choosy one.
+internal fn trial_of<K: Key + Copy + Owned>(needs: [Need<K>]) -> List<Need<K>> {
+  var trial = copy needs, choosy_keys = Set<K>()
+  for edit need in reverse trial {
+    if need.is_choosy() { choosy_keys.add(need.key) }
+    if not choosy_keys.has(need.key) { need.quantity = 0 }
+  }
+
+  trial
+}
+
 // The units of each lot that are already promised to this withdrawal.
 type Reserved = Map<LotId, Units>
 

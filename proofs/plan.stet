@@ -66,7 +66,7 @@ internal spec fn are_in_stock<K: Key + Owned, Data: Owned, Time: Plain + Ordered
   needs.all(need => is_plain(need) and demand(need.key, needs) <= stock(need.key, lots, Map(), now))
 }
 
-spec fn demand<K: Key + Owned>(key: K, needs: [Need<K>]) -> Int {
+internal spec fn demand<K: Key + Owned>(key: K, needs: [Need<K>]) -> Int {
   needs.sum(need => if need.key == key { need.quantity } else { 0 })
 }
 
@@ -87,7 +87,7 @@ spec fn usable_units<K: Owned, Data: Owned, Time: Plain + Ordered>(
   if lot.expires is some(expiry) and expiry <= now { 0 } else { lot.counts.held - taken }
 }
 
-spec fn stock<K: Key + Owned, Data: Owned, Time: Plain + Ordered>(
+internal spec fn stock<K: Key + Owned, Data: Owned, Time: Plain + Ordered>(
   key: K,
   lots: [Lot<K, Data, Time>],
   reserved: Reserved,
@@ -315,6 +315,39 @@ spec fn is_blocked_at<K: Key + Owned, Data: Owned, Time: Plain + Ordered>(
       lots,
       lot => usable_units(lot, outstanding_from(lines, lot.id), now),
     )
+}
+
+// The first few needs ask more of some key than its unexpired lots hold.
+internal spec fn is_overdrawn<K: Key + Owned, Data: Owned, Time: Plain + Ordered>(
+  needs: [Need<K>],
+  lots: [Lot<K, Data, Time>],
+  now: Time,
+) -> Bool {
+  any position, need in needs { need.quantity > left_for(position, needs, lots, now) }
+}
+
+// The need at a position can have no more than this, once those before it are served.
+spec fn left_for<K: Key + Owned, Data: Owned, Time: Plain + Ordered>(
+  position: Int,
+  needs: [Need<K>],
+  lots: [Lot<K, Data, Time>],
+  now: Time,
+) -> Int {
+  stock(needs[position].key, lots, Map(), now) - demand(needs[position].key, needs[..position])
+}
+
+// The shortage is a real one, and its numbers are right.
+internal spec fn is_shortage<K: Key + Owned, Data: Owned, Time: Plain + Ordered>(
+  shortage: Shortage<K>,
+  needs: [Need<K>],
+  lots: [Lot<K, Data, Time>],
+  now: Time,
+) -> Bool {
+  needs.get(shortage.need) is some(need)
+    and shortage.key == need.key
+    and shortage.wanted == need.quantity
+    and shortage.available == left_for(shortage.need, needs, lots, now)
+    and shortage.available < shortage.wanted
 }
 
 // The need makes sense, and the lots that it may use have enough left.
