@@ -67,6 +67,32 @@ fn save_up_gold() {
   check(bag.receipt(ReceiptId(0))?.lines.size == price, "the lines of the last try")
 }
 
+fn withdraw_and_correct_by_turns() {
+  var bag = Stock.new()
+  lot = bag.add("ore", 300_000, 0, arrived: 0)
+  timed_turns("withdraw from a lot and correct it, by turns", 200_000, day => {
+    bag.withdraw("ore", 1, now: day)
+    bag.correct_expiry(lot, day + 10)
+  })
+
+  bag.withdraw("ore", 1, now: 199_999)
+  bag.withdraw("ore", 1, now: 7)
+  bag.give_back_all(ReceiptId(199_999))
+  check_latest_use(edit bag, lot)
+
+  bag = Stock.load(bag.save())
+  check_latest_use(edit bag, lot)
+  check(bag.correct_expiry(lot, 200_000) == 200_009, "the expiry that the lot had")
+}
+
+fn check_latest_use(edit bag: Stock, lot: LotId) {
+  bag.correct_expiry(lot, 199_999) catch refusal {
+    return check(refusal == :expiry_too_early(lot, ReceiptId(199_999)), "the receipt in the way")
+  }
+
+  panic("an expiry at the time of a withdrawal was accepted")
+}
+
 fn main() {
   var bag = Stock.new(), rng = random.new(1)
   timed("add {lot_count} lots under one key, out of order", () => {
@@ -111,4 +137,5 @@ fn main() {
   correct_every_lot()
   correct_a_busy_lot()
   save_up_gold()
+  withdraw_and_correct_by_turns()
 }
