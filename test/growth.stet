@@ -266,9 +266,55 @@ fn withdrawals_ignore_later_expired_lots() -> Bool {
   })
 }
 
+// What a lot's earlier withdrawals were like.
+type History = rising_times | falling_times | one_time | all_returned | one_receipt
+
+// Lot 0's withdrawals are all before day 1.
+fn with_history(history: History, size: Int) -> Stock {
+  var bag = Stock.new()
+  bag.add(ore, 1_000_000_000, (), arrived: 0)
+  match history {
+    :rising_times => for n in 0..size { bag.withdraw(ore, 1, now: n + 1 - size) }
+    :falling_times => for n in 0..size { bag.withdraw(ore, 1, now: -n) }
+    :one_time => for _ in 0..size { bag.withdraw(ore, 1, now: 0) }
+    :all_returned => for n in 0..size { bag.give_back_all(bag.withdraw(ore, 1, now: -n).id) }
+    :one_receipt => bag.withdraw_all(List.filled(size, Need { key: ore, quantity: 1 }), now: 0)
+  }
+
+  bag
+}
+
+// Half of them are refused. Without the withdrawals, the compiler could share one search among
+// them.
+fn time_of_corrections(take bag: Stock) -> Duration {
+  time_of(() => {
+    for n in 0..repeats {
+      bag.withdraw(ore, 1, now: 0)
+      _ = bag.correct_expiry(LotId(0), n % 2) catch _ { check(n % 2 == 0) }
+    }
+  })
+}
+
+fn corrections_ignore_history() -> Bool {
+  var passes = true
+  for history in History.all {
+    bag = with_history(history, clutter_size)
+    usual = time_of_corrections(with_history(history, 1))
+    what = "correcting after {history.name}"
+    if not keeps_pace("{what}, once loaded,", time_of_corrections(Stock.load(bag.save())), usual) {
+      passes = false
+    }
+
+    if not keeps_pace(what, time_of_corrections(bag), usual) { passes = false }
+  }
+
+  passes
+}
+
 fn main() -> u8 {
   var passes = calls_ignore_clutter()
   if not refusals_ignore_usable_lots() { passes = false }
+  if not corrections_ignore_history() { passes = false }
   if not withdrawals_ignore_later_expired_lots() { passes = false }
   for mix in Mix.all {
     for order in Order.all {
