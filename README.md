@@ -156,7 +156,8 @@ With half a million lots under one key, an add, a small withdrawal or a return t
 - With `single_lot`, it also steps over the lots that are too small or that its earlier needs used up, once for each different quantity that it asks for.
 - A need with `single_lot` or `:only` depends on which lots the earlier needs take. So a withdrawal that's refused may first go through the lots for the needs before that one. If some key has too little in all, it does so only for earlier needs of the same key.
 - A return looks at each line of its receipt.
-- A correction looks at each line that took from its lot, which took 5 ms for half a million. Correcting each of 200,000 lots under one key took a quarter of a second in all.
+
+A correction isn't slowed by its lot's earlier withdrawals, even after loading. Correcting each of 200,000 lots under one key took a quarter of a second in all.
 
 The bag lives in memory, and never forgets a lot or a receipt. Half a million of each took about 320 MB at the peak.
 
@@ -189,4 +190,4 @@ The rest is only tested, mostly against a model that moves one unit at a time:
 - that a loaded bag answers every later call just as the original would
 - which of a text's faults is reported
 - other types of key, data and time, for which indexes and sums are checked at run time
-- that a call isn't slowed by empty keys and lots, or by other receipts, nor a refusal by its key's usable lots, nor a correction by any other lot (test/growth.stet and test/large.stet), and the time that saving and loading take (test/large_save.stet)
+- that a call isn't slowed by empty keys and lots, or by other receipts, nor a refusal by its key's usable lots, nor a correction by any other lot or by its own lot's withdrawals (test/growth.stet and test/large.stet), and the time that saving and loading take (test/large_save.stet)

@@ -14,6 +14,7 @@ internal type Ledger<K: Key + Copy + Owned, Data: Owned, Time: Plain + Ordered> 
   pub readonly receipts: List<Receipt<K, Time>>,
   pub readonly totals: Map<K, Counts>,    // The counts of each key's lots, added up.
   lines_by_lot: List<List<LineAddress>>,  // So that tracing a lot doesn't search every receipt.
+  latest_by_lot: List<ReceiptId?>,        // So that correcting a lot doesn't search its lines.
 }
   claim every at, lot in @lots { Int(lot.id) == at }
   claim every at, receipt in @receipts { Int(receipt.id) == at }
@@ -44,6 +45,12 @@ internal type Ledger<K: Key + Copy + Owned, Data: Owned, Time: Plain + Ordered> 
     is_trail(@lines_by_lot[at], lot.id, @receipts, @receipts.size, 0)
   }
 
+  // The other index has each lot's receipt with the latest time.
+  claim @latest_by_lot.size == @lots.size
+  claim every at, latest in @latest_by_lot {
+    is_latest(latest, LotId(at), @receipts, @receipts.size, 0)
+  }
+
 // This spells out expiry for itself, so that a slip in `Lot.is_expired` would break a proof.
 internal spec fn is_from_usable_lot<K: Owned + Equal, Data: Owned, Time: Plain + Ordered>(
   line: Line<K>,
@@ -65,7 +72,7 @@ spec fn are_within_received<K: Owned, Data: Owned, Time: Plain + Ordered>(
 data LineAddress { receipt: ReceiptId, position: Int }
 
 internal fn Ledger.new() -> Ledger<K, Data, Time> {
-  Ledger { lots: [], receipts: [], totals: Map(), lines_by_lot: [] }
+  Ledger { lots: [], receipts: [], totals: Map(), lines_by_lot: [], latest_by_lot: [] }
 }
 
 // Makes a ledger of lots and receipts that already agree, and works out its indexes.
@@ -85,14 +92,18 @@ internal fn Ledger.restore(
   }
 
   var lines_by_lot = List<List<LineAddress>>.filled(lots.size, [])
+  var latest_by_lot = List<ReceiptId?>.filled(lots.size, none)
   for id in 0..receipts.size {
     invariant lines_by_lot.size == lots.size
     invariant every at, trail in lines_by_lot { is_trail(trail, LotId(at), receipts, id, 0) }
+    invariant latest_by_lot.size == lots.size
+    invariant every at, latest in latest_by_lot { is_latest(latest, LotId(at), receipts, id, 0) }
 
     index_receipt(edit lines_by_lot, receipts, ReceiptId(id))
+    index_time(edit latest_by_lot, receipts, ReceiptId(id))
   }
 
-  Ledger { lots, receipts, totals, lines_by_lot }
+  Ledger { lots, receipts, totals, lines_by_lot, latest_by_lot }
 }
 
 internal fn Ledger.add(
@@ -109,6 +120,7 @@ internal fn Ledger.add(
   @lots.push(Lot.new(id, key, Counts.of(held: units), data, arrived, expires))
   @totals.get_or_insert(key, Counts.empty()).receive(units)
   @lines_by_lot.push([])
+  @latest_by_lot.push(none)
   id
 }
 
@@ -139,6 +151,7 @@ internal fn Ledger.withdraw(
 
   @receipts.push(Receipt { id, at: now, note, lines })
   index_receipt(edit @lines_by_lot, @receipts, id)
+  index_time(edit @latest_by_lot, @receipts, id)
   id
 }
 
@@ -186,6 +199,33 @@ fn index_receipt<K: Owned, Time: Plain>(
   }
 }
 
+// Makes a receipt the latest of each lot that it took from, unless an earlier one was as late.
+fn index_time<K: Owned, Time: Plain + Ordered>(
+  edit latest_by_lot: List<ReceiptId?>,
+  receipts: [Receipt<K, Time>],
+  id: ReceiptId,
+) {
+  proved require 0 <= Int(id) < receipts.size
+  proved require receipts[Int(id)].lines.all(line => 0 <= Int(line.lot) < latest_by_lot.size)
+  proved require every at, latest in latest_by_lot {
+    is_latest(latest, LotId(at), receipts, Int(id), 0)
+  }
+
+  claim latest_by_lot.size == old latest_by_lot.size
+  claim every at, latest in latest_by_lot { is_latest(latest, LotId(at), receipts, Int(id) + 1, 0) }
+
+  receipt = receipts[Int(id)]
+  for position, line in receipt.lines {
+    invariant every at, latest in latest_by_lot {
+      is_latest(latest, LotId(at), receipts, Int(id), position)
+    }
+
+    edit latest = latest_by_lot[Int(line.lot)]
+    if latest is some(earlier) and receipts[Int(earlier)].at >= receipt.at { continue }
+    latest = id
+  }
+}
+
 // Puts some of the units on one line of a receipt back in their lot.
 internal fn Ledger.give_back(edit self, id: ReceiptId, position: Int, units: Units) {
   proved require @has_outstanding(id, position, units)
@@ -219,8 +259,7 @@ internal fn Ledger.latest_use(self, id: LotId) -> read Receipt<K, Time>? {
     are_taken_before(@receipts, id, expiry) == (if result is some(latest) { latest.at < expiry })
   }
 
-  latest = try @lines_by_lot[Int(id)].max_by(address => @receipts[Int(address.receipt)].at)
-  @receipts[Int(latest.receipt)]
+  @receipts[Int(try @latest_by_lot[Int(id)])]
 }
 
 internal fn Ledger.destinations(self, id: LotId) -> List<Destination<Time>>? {

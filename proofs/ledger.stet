@@ -1,4 +1,4 @@
-// What the ledger's index of each lot's lines has to hold, and why that makes a trace complete.
+// What the ledger's indexes of each lot's lines have to hold, and why that makes a trace complete.
 
 part of ledger
 
@@ -31,6 +31,27 @@ spec fn is_trail<K: Owned, Time: Plain>(
 spec fn is_before(address: LineAddress, receipt: Int, position: Int) -> Bool {
   Int(address.receipt) < receipt
     or (Int(address.receipt) == receipt and address.position < position)
+}
+
+// This receipt took from the lot, and none of the lines up to a receipt's position did so later.
+// It's none only if none of them took from the lot.
+spec fn is_latest<K: Owned, Time: Plain + Ordered>(
+  latest: ReceiptId?,
+  lot: LotId,
+  receipts: [Receipt<K, Time>],
+  end: Int,
+  end_position: Int,
+) -> Bool {
+  (if latest is some(id) {
+    0 <= Int(id) < receipts.size and receipts[Int(id)].lines.any(line => line.lot == lot)
+  })
+    and every at, receipt in receipts {
+      every position, line in receipt.lines {
+        if line.lot == lot and (at < end or (at == end and position < end_position)) {
+          latest is some(id) and receipt.at <= receipts[Int(id)].at
+        }
+      }
+    }
 }
 
 // Each destination shows the line at its address.
