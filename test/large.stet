@@ -3,6 +3,7 @@
 
 import lotbag { Bag, LotId, Need, Order, ReceiptId, Shortage }
 import random
+import /demo/cheapest { withdraw_cheapest }
 
 const lot_count = 500_000
 
@@ -93,6 +94,33 @@ fn check_latest_use(edit bag: Stock, lot: LotId) {
   panic("an expiry at the time of a withdrawal was accepted")
 }
 
+fn use_the_cheapest_first() {
+  var bag = Stock.new()
+  for n in 0..40_000 { bag.add("ore", 2, 40_000 - n, arrived: n) }
+  timed_turns("withdraw 3 at a time, cheapest first", 26_666, _ => {
+    _ = withdraw_cheapest(edit bag, "ore", 3, now: 40_000)
+  })
+
+  taken = bag.all_receipts()
+    .first_items(2)
+    .map(receipt => receipt.lines.map(line => (Int(line.lot), Int(line.taken))))
+  check(taken == [[(39_999, 2), (39_998, 1)], [(39_998, 1), (39_997, 2)]], "the first receipts")
+  left = bag.lots("ore").map(lot => (Int(lot.id), Int(lot.counts.held)))
+  check(left == [(0, 2)], "the lot that's left")
+}
+
+fn use_up_the_cheapest_one_by_one() {
+  size = 100_000
+  var bag = Stock.new(), rng = random.new(1)
+  for n in 0..size { bag.add("ore", 1, rng.below(size), arrived: n) }
+  timed_turns("withdraw {size} lots one by one, cheapest first", size, _ => {
+    _ = withdraw_cheapest(edit bag, "ore", 1, now: size)
+  })
+
+  prices = bag.all_receipts().map(receipt => bag.all_lots()[Int(receipt.lines[0].lot)].data)
+  check(prices.is_sorted(), "the order of the prices")
+}
+
 fn main() {
   var bag = Stock.new(), rng = random.new(1)
   timed("add {lot_count} lots under one key, out of order", () => {
@@ -138,4 +166,6 @@ fn main() {
   correct_a_busy_lot()
   save_up_gold()
   withdraw_and_correct_by_turns()
+  use_the_cheapest_first()
+  use_up_the_cheapest_one_by_one()
 }
