@@ -121,6 +121,33 @@ fn use_up_the_cheapest_one_by_one() {
   check(prices.is_sorted(), "the order of the prices")
 }
 
+// What could make a withdrawal of the cheapest lots go through many others.
+type Hindrance = equal_prices | one_large_lot | discarded_lots | wide_spans | refusals
+
+fn use_the_cheapest_despite(hindrance: Hindrance) {
+  size = 200_000
+  var bag = Stock.new()
+  if hindrance == :one_large_lot { bag.add("ore", 10 * size, -1, arrived: 0) }
+  for n in 0..size {
+    price = if hindrance == :equal_prices { 1 } else { n }
+    bag.add("ore", 3, price, arrived: -n, expires: if n < size / 2 { 1 } else { none })
+  }
+
+  if hindrance == :discarded_lots { bag.discard_expired(1) }
+  quantity = match hindrance {
+    :wide_spans => 11
+    :refusals => 3 * size + 1
+    else => 2
+  }
+
+  turns = size / 4
+  timed_turns("withdraw the cheapest, with {hindrance.name}", turns, _ => {
+    _ = withdraw_cheapest(edit bag, "ore", quantity, now: 0) catch _ {}
+  })
+
+  check(bag.all_receipts().size == if hindrance == :refusals { 0 } else { turns }, "the receipts")
+}
+
 fn main() {
   var bag = Stock.new(), rng = random.new(1)
   timed("add {lot_count} lots under one key, out of order", () => {
@@ -167,5 +194,6 @@ fn main() {
   save_up_gold()
   withdraw_and_correct_by_turns()
   use_the_cheapest_first()
+  for hindrance in Hindrance.all { use_the_cheapest_despite(hindrance) }
   use_up_the_cheapest_one_by_one()
 }
