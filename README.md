@@ -65,9 +65,48 @@ A call that can't be done fails with a `Refusal`, which says why, and changes no
 | `choice: :only(ids)` | These lots, as they're listed, and no others. |
 | `single_lot: true` | The first of them that has enough by itself. |
 
-Lots that tie go in the order that they were added. To prefer lots by their data, rank them yourself, as in `pantry.lots("flour").sorted_by(lot => lot.data.price).map(lot => lot.id)`.
+Lots that tie go in the order that they were added.
 
 Needs are served as they're listed, each from what the earlier ones left. So if a key comes up twice, put the fussier need first.
+
+## Using the cheapest lots first
+To prefer lots by their data, rank them yourself. For a few lots, you can list them all, as in `pantry.lots("flour").sorted_by(lot => lot.data.price).map(lot => lot.id)`. But **every listed lot is checked on every call,** even if it isn't needed. Using up 40,000 lots one at a time in that way took 46 seconds, and 27 when they were only ranked once.
+
+With many lots, keep a ranking for each key, and list just the lots that this withdrawal needs. That takes well under a second for the same job, even if withdrawals span lots.
+```stet
+import local/lotbag { Bag, Lot, LotId, Receipt }
+import sorted { SortedSet }
+
+type Shop = Bag<Text, Int, Int>                  // Each lot's data is its price.
+pub type Ranking = SortedSet<(Int, Int, LotId)>  // One key's lots, by price and then arrival.
+
+pub fn rank(edit ranking: Ranking, lot: Lot<Text, Int, Int>) {
+  _ = ranking.add((lot.data, lot.arrived, lot.id))
+}
+
+pub fn withdraw_cheapest(
+  edit shop: Shop,
+  edit ranking: Ranking,
+  key: Str,
+  quantity: Int,
+  now: Int,
+) -> Receipt<Text, Int> {
+  var listed = List<LotId>()
+
+  // A withdrawal that's going to be refused leaves the ranking alone.
+  var missing = if quantity <= shop.available(key, now) { quantity } else { 0 }
+  while missing > 0 and ranking.pop_first() is some((_, _, id)) {
+    lot = shop.lot(id) else panic("the id came from this shop")
+    if lot.is_expired(now) { continue }
+    listed.push(id)
+    missing -= lot.counts.held
+    if missing < 0 { rank(edit ranking, lot) }  // It will have some left.
+  }
+
+  shop.withdraw(key, quantity, now, choice: :preferring(listed))
+}
+```
+Start from `Ranking.new()`, and `rank` each of `shop.lots(key)`, as you also do after loading. From then on, `rank` a lot whenever you add it, return units to it or correct its expiry. Ranking one twice does no harm, and one that's missed is only used after the others. Lots drop out of the ranking once they've expired, so rank them all again if `now` ever goes back.
 
 ## Correcting an expiry
 ```stet
@@ -89,6 +128,8 @@ The bag doesn't know why you discard. Returned units are held again even in a lo
 4. After **every** return, of any kind, call `discard_recalled` again before anything is withdrawn.
 
 ```stet
+type Pantry = Bag<Text, Text, Int>
+
 // Call this when you recall a lot, and again after every return.
 pub fn discard_recalled(edit pantry: Pantry, recalled: Set<LotId>) {
   for id in recalled {
@@ -153,6 +194,7 @@ A lot, a receipt or a line is given by its place in the text, from 0. A `LotFaul
 ## Costs
 With half a million lots under one key, an add, a small withdrawal or a return takes 2 or 3 microseconds. Keys and lots that hold nothing don't slow a call down, and nor do other receipts. A withdrawal or preview that asks for more than a key has is refused without going through the usable lots. These do slow a call:
 - A withdrawal steps over its key's lots that are expired but not yet discarded, and so does `available`. So call `discard_expired` now and then, which only looks at the lots that have expired.
+- It checks every lot that a need lists, so a list of 40,000 adds about half a millisecond to each call. See "Using the cheapest lots first".
 - With `single_lot`, it also steps over the lots that are too small or that its earlier needs used up, once for each different quantity that it asks for.
 - A need with `single_lot` or `:only` depends on which lots the earlier needs take. So a withdrawal that's refused may first go through the lots for the needs before that one. If some key has too little in all, it does so only for earlier needs of the same key.
 - A return looks at each line of its receipt.

@@ -40,7 +40,8 @@ fn main() {
     Console.print("  {portion.units} eggs went back to {supplier(pantry, portion.lot)}'s lot")
   }
 
-  // A preference is a list of lots, which can be ranked by anything that's known about them.
+  // A preference is a list of lots, which can be ranked by anything that's known about them. For
+  // many lots, see cheapest.stet.
   cheapest = pantry.lots("flour").sorted_by(lot => lot.data.cents_each).map(lot => lot.id)
   bread_receipt = pantry.withdraw("flour", 17, march(4), "bread", choice: :preferring(cheapest))
   print_receipt(pantry, bread_receipt)

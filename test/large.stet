@@ -3,7 +3,7 @@
 
 import lotbag { Bag, LotId, Need, Order, ReceiptId, Shortage }
 import random
-import /demo/cheapest { withdraw_cheapest }
+import /demo/cheapest { Ranking, rank, withdraw_cheapest }
 
 const lot_count = 500_000
 
@@ -94,11 +94,18 @@ fn check_latest_use(edit bag: Stock, lot: LotId) {
   panic("an expiry at the time of a withdrawal was accepted")
 }
 
+fn ranking_of(bag: Stock) -> Ranking {
+  var ranking = Ranking.new()
+  for lot in bag.lots("ore") { rank(edit ranking, lot) }
+  ranking
+}
+
 fn use_the_cheapest_first() {
   var bag = Stock.new()
   for n in 0..40_000 { bag.add("ore", 2, 40_000 - n, arrived: n) }
+  var ranking = ranking_of(bag)
   timed_turns("withdraw 3 at a time, cheapest first", 26_666, _ => {
-    _ = withdraw_cheapest(edit bag, "ore", 3, now: 40_000)
+    _ = withdraw_cheapest(edit bag, edit ranking, "ore", 3, now: 40_000)
   })
 
   taken = bag.all_receipts()
@@ -113,8 +120,9 @@ fn use_up_the_cheapest_one_by_one() {
   size = 100_000
   var bag = Stock.new(), rng = random.new(1)
   for n in 0..size { bag.add("ore", 1, rng.below(size), arrived: n) }
+  var ranking = ranking_of(bag)
   timed_turns("withdraw {size} lots one by one, cheapest first", size, _ => {
-    _ = withdraw_cheapest(edit bag, "ore", 1, now: size)
+    _ = withdraw_cheapest(edit bag, edit ranking, "ore", 1, now: size)
   })
 
   prices = bag.all_receipts().map(receipt => bag.all_lots()[Int(receipt.lines[0].lot)].data)
@@ -133,6 +141,7 @@ fn use_the_cheapest_despite(hindrance: Hindrance) {
     bag.add("ore", 3, price, arrived: -n, expires: if n < size / 2 { 1 } else { none })
   }
 
+  var ranking = ranking_of(bag)
   if hindrance == :discarded_lots { bag.discard_expired(1) }
   quantity = match hindrance {
     :wide_spans => 11
@@ -142,7 +151,7 @@ fn use_the_cheapest_despite(hindrance: Hindrance) {
 
   turns = size / 4
   timed_turns("withdraw the cheapest, with {hindrance.name}", turns, _ => {
-    _ = withdraw_cheapest(edit bag, "ore", quantity, now: 0) catch _ {}
+    _ = withdraw_cheapest(edit bag, edit ranking, "ore", quantity, now: 0) catch _ {}
   })
 
   check(bag.all_receipts().size == if hindrance == :refusals { 0 } else { turns }, "the receipts")

@@ -2,11 +2,9 @@
 
 const readme: [u8] = embed "../README.md"
 const recall: [u8] = embed "../demo/recall.stet"
+const cheapest: [u8] = embed "../demo/cheapest.stet"
 
-// A module from the first function's comment on.
-fn recipe_in(source: [u8]) -> [u8] {
-  first = source.find_bytes("\npub fn ") else panic("it has a function")
-  source[source[..first].find_last('\n') else 0..]
+test "the README has each recipe, from its first type on" {
+  source = each(recall, cheapest)
+  expect readme.contains(source[(try source.find_bytes("\ntype "))..])
 }
-
-test "the README has the recipe for a recall" { expect readme.contains(recipe_in(recall)) }
