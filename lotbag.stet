@@ -222,6 +222,10 @@ fn Bag.is_plainly_stocked(self, key: K, wanted: Int, now: Time) -> Bool {
   queue = @shelves.queue(key, :earliest_expiry) else return false
   var missing = wanted, from_first = queue.iter()
   for entry in queue.iter().descending() {
+    invariant @shelves.are_queued(_rest.entries(), key, :earliest_expiry)
+    invariant from_first.is_valid() and not from_first.is_reversed()
+    invariant @shelves.are_queued(from_first.entries(), key, :earliest_expiry)
+
     lot = @ledger.lots[Int(entry.key.lot)]
     if lot.is_expired(now) { break }
     if missing <= lot.counts.held { return true }
