@@ -5,9 +5,11 @@ import json { Json }
 
 internal fn decode_strict<T: Json + Owned>(text: [u8]) -> T fails json.Error {
   json.decode_strict<T>(text) catch error {
-    // Once all of T has been read by its rules, the whole text is checked for repeated names and
-    // for depth. Only those errors have no offset.
-    if error.offset is not none or error.cause is not :duplicate_name | :too_deep { fail error }
+    // Once all of T has been read by its rules, the whole text is checked for repeated names, depth
+    // and size. Only those errors have no offset.
+    is_of_whole_text =
+      error.offset is none and error.cause is :duplicate_name | :too_deep | :too_large
+    if not is_of_whole_text { fail error }
     value = json.decode<T>(text)
 
     // A Tree would drop a repeated member without a word, so each has to be there still.

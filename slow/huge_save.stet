@@ -1,5 +1,5 @@
 // Saves and loads a bag whose text is over 1 GiB, which is more than `json.parse` takes. It needs
-// about 6 GB of memory, so the gate doesn't run it. Build it with `stet build`, and run it by hand.
+// about 3 GB of memory, so the gate doesn't run it. Build it with `stet build`, and run it by hand.
 
 import json { RawJson }
 import lotbag { Bag }
