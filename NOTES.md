@@ -2,6 +2,7 @@
 
 ## Open questions about the spec
 - **May a refusal be slowed by the lots that earlier needs would take, when a later need has `:only`?** We say yes, as it may for `single_lot`. Whether that need is met, and the number in its refusal, depend on which lots those needs empty, and finding that means going through them. Avoiding it would take running totals in each key's queues, which every add and withdrawal would pay for. README.md's costs say when this happens.
+- **Is data the same if only what its own JSON leaves out has changed?** We say yes, so it's saved: a `RawJson` loses its spacing, and a skipped field gets its default. Keeping the spacing would change the text of a save, and data needn't have `==`, so the bag can't see the loss. Keys and times are compared by `==`, since the bag's answers depend on them.
 
 ## Rules that must always hold
 1. No unit appears or vanishes. For every lot, the units held, withdrawn and discarded add up to the units received.

@@ -149,7 +149,7 @@ var pantry = Bag<Text, Text, Int>.load(io.read("pantry.json"))
 
 They work for any bag whose keys, data and times are `Json`, such as text, numbers, dates, moments, `()` and your own records. For other bags, a call of either doesn't compile. JSON that you keep unread, in a `RawJson` or among a record's `json.Unknown` members, may repeat names and have any depth. It loads just as the save has it, though `json.encode` writes a `RawJson` without its spacing.
 
-**A text that `save` returns always loads,** since it reads back each key, data and time as it writes them. If one can't be read back, it fails with a `SaveRefusal`, and you get no text to put over your last save. The refusal names the first such lot, as `:unreadable_lot(lot, part)`, or else the first such receipt, as `:unreadable_receipt(receipt)`. These can't be saved:
+**A text that `save` returns loads as the same type of bag,** since it reads back each key, data and time as it writes them. If one can't be read back, it fails with a `SaveRefusal`, and you get no text to put over your last save. The refusal names the first such lot, as `:unreadable_lot(lot, part)`, or else the first such receipt, as `:unreadable_receipt(receipt)`. These can't be saved:
 - a `Tree` that's over 100 levels deep, or a value of a type that contains itself and is nested past JSON's limit of 256 levels
 - a key or a time that doesn't read back as an equal value, such as one with a field that its JSON skips
 - data that doesn't read back as a value with the same JSON. Data needn't have `==`, so what its own JSON leaves out, such as a skipped field, isn't missed, and isn't saved.
@@ -203,7 +203,7 @@ A correction isn't slowed by its lot's earlier withdrawals, even after loading. 
 
 The bag lives in memory, and never forgets a lot or a receipt. Half a million of each took about 320 MB at the peak.
 
-Saving and loading take time roughly in proportion to the text: under a second for both, with 200,000 lots and 200,000 receipts. The exception is a very long key, which loading copies for each receipt's line that has it, as withdrawing did.
+Saving and loading take time roughly in proportion to the text: about a second for both, with 200,000 lots and 200,000 receipts. The exception is a very long key, which loading copies for each receipt's line that has it, as withdrawing did.
 
 ## What's proved
 - **No unit appears or vanishes.** For every lot, the units held, withdrawn and discarded add up to the units received. Its withdrawn units are exactly those still out on receipts, and a key's counts are the sums of its lots'. A lot keeps the key, data and arrival that it was added with, and only a correction changes its expiry.
@@ -230,6 +230,7 @@ The rest is only tested, mostly against a model that moves one unit at a time:
 - the defaults for a need's options, and that a new bag is empty
 - rules 1 and 2 of loading
 - that a loaded bag answers every later call just as the original would
-- which of a text's faults is reported
+- which of a text's faults is reported, and which savings are refused
+- the steps for a recall, and the quick way to use the cheapest lots (demo/recall.stet and demo/cheapest.stet)
 - other types of key, data and time, for which indexes and sums are checked at run time
 - that a call isn't slowed by empty keys and lots, or by other receipts, nor a refusal by its key's usable lots, nor a correction by any other lot or by its own lot's withdrawals (test/growth.stet and test/large.stet), and the time that saving and loading take (test/large_save.stet)
