@@ -194,7 +194,7 @@ A lot, a receipt or a line is given by its place in the text, from 0. A `LotFaul
 ## Costs
 With half a million lots under one key, an add, a small withdrawal or a return takes 2 or 3 microseconds. Keys and lots that hold nothing don't slow a call down, and nor do other receipts. A withdrawal or preview that asks for more than a key has is refused without going through the usable lots. These do slow a call:
 - A withdrawal steps over its key's lots that are expired but not yet discarded, and so does `available`. So call `discard_expired` now and then, which only looks at the lots that have expired.
-- It checks every lot that a need lists, so a list of 40,000 adds about half a millisecond to each call. See "Using the cheapest lots first".
+- A withdrawal checks every lot that a need lists, so a list of 40,000 adds about half a millisecond to each call. See "Using the cheapest lots first".
 - With `single_lot`, it also steps over the lots that are too small or that its earlier needs used up, once for each different quantity that it asks for.
 - A need with `single_lot` or `:only` depends on which lots the earlier needs take. So a withdrawal that's refused may first go through the lots for the needs before that one. If some key has too little in all, it does so only for earlier needs of the same key.
 - A return looks at each line of its receipt.
