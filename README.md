@@ -67,7 +67,7 @@ A call that can't be done fails with a `Refusal`, which says why, and changes no
 
 Lots that tie go in the order that they were added.
 
-Needs are served as they're listed, each from what the earlier ones left. So if a key comes up twice, put the fussier need first.
+Needs are served as they're listed, each from what the earlier ones left. So if a key comes up twice, put the fussier need first, or it can be refused though another order would have worked.
 
 ## Using the cheapest lots first
 To prefer lots by their data, rank them yourself. For a few lots, you can list them all, as in `pantry.lots("flour").sorted_by(lot => lot.data.price).map(lot => lot.id)`. But **every listed lot is checked on every call,** even if it isn't needed. Using up 40,000 lots one at a time in that way took 46 seconds, and 27 when they were only ranked once.
@@ -114,9 +114,9 @@ pantry.correct_expiry(brook, 26)    // It's been frozen. This returns 6.
 pantry.correct_expiry(brook, none)  // It never expires. This returns 26.
 pantry.correct_expiry(brook, 3)     // This is refused, since the cake took from it on day 3.
 ```
-A correction moves no units, and needs no time. From then on the lot goes by its new expiry in every call and in a save, and so do units that are returned to it. The lot may have expired, or hold nothing. Discarded units stay discarded.
+A correction moves no units, and needs no time. From then on the lot goes by its new expiry in every call and in a save, and so do units that are returned to it. The new expiry may be earlier or later, and the lot may have expired, or hold nothing. Discarded units stay discarded.
 
-**The new expiry has to be after each withdrawal from that lot,** even one that has been returned. Otherwise a receipt would show units of an expired lot, and the save wouldn't load (rule 7 below). The refusal is `:expiry_too_early(lot, receipt)`. It names the lot's receipt with the latest time, so any expiry after that receipt's `at` will do. To stop a lot's use sooner than that, recall it. Discarding it once isn't enough, since **units that are returned later are held again, and can be handed out.**
+**The new expiry has to be after each withdrawal from that lot,** even one that has been returned. Otherwise a receipt would show units of an expired lot, and the save wouldn't load (rule 7 of loading). The refusal is `:expiry_too_early(lot, receipt)`. It names the lot's receipt with the latest time, so any expiry after that receipt's `at` will do. To stop a lot's use sooner than that, recall it. Discarding it once isn't enough, since **units that are returned later are held again, and can be handed out.**
 
 So check the times that you pass. **A withdrawal with a mistyped late time bars every expiry up to that time, for good,** for each lot that it took from, even once it's returned. After one on day 5000, those lots can't be made to expire before day 5001.
 

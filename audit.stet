@@ -24,7 +24,7 @@ internal fn audit<K: Key + Copy + Owned, Data, Time: Plain + Ordered>(books: Boo
   check_withdrawn(books)
 }
 
-// Rules 3 and 4.
+// Rules 3 and 4 of loading.
 fn check_lots<K: Key + Copy + Owned, Data, Time>(lots: [SavedLot<K, Data, Time>])
     fails LoadRefusal {
   claim succeeds == are_sound_lots(lots)
@@ -49,7 +49,7 @@ fn check_lots<K: Key + Copy + Owned, Data, Time>(lots: [SavedLot<K, Data, Time>]
   }
 }
 
-// Rule 5.
+// Rule 5 of loading.
 fn check_lines(receipt: Int, lines: [SavedLine], lot_count: Int) fails LoadRefusal {
   claim succeeds == are_sound_lines(lines, lot_count)
 
@@ -60,7 +60,7 @@ fn check_lines(receipt: Int, lines: [SavedLine], lot_count: Int) fails LoadRefus
   }
 }
 
-// Rule 6. A need's lines are together, so each is only compared with the one before it.
+// Rule 6 of loading. A need's lines are together, so each is only compared with the one before it.
 fn check_needs<K: Key, Data, Time>(
   receipt: Int,
   lines: [SavedLine],
@@ -79,7 +79,7 @@ fn check_needs<K: Key, Data, Time>(
   }
 }
 
-// Rule 7.
+// Rule 7 of loading.
 fn check_sources<K, Data, Time: Plain + Ordered>(
   position: Int,
   receipt: SavedReceipt<Time>,
@@ -106,7 +106,7 @@ fn check_sources<K, Data, Time: Plain + Ordered>(
   }
 }
 
-// Rule 8.
+// Rule 8 of loading.
 fn check_withdrawn<K, Data, Time>(books: Books<K, Data, Time>) fails LoadRefusal {
   proved require books.receipts.all(receipt => are_sound_lines(receipt.lines, books.lots.size))
   claim succeeds == are_accounted_for(books)

@@ -16,7 +16,7 @@ internal spec fn are_sound<K: Key, Data, Time: Plain + Ordered>(
     and are_accounted_for(books)
 }
 
-// Rules 3 and 4.
+// Rules 3 and 4 of loading.
 internal spec fn are_sound_lots<K: Key, Data, Time>(lots: [SavedLot<K, Data, Time>]) -> Bool {
   (every at, lot in lots { lot.id == at and is_balanced(lot) })
     and every key: K { received_under(key, lots) <= Int.max_value() }
@@ -36,14 +36,14 @@ internal spec fn received_under<K: Key, Data, Time>(
   lots.sum(lot => if lot.key == key { lot.received } else { 0 })
 }
 
-// Rule 5.
+// Rule 5 of loading.
 internal spec fn are_sound_lines(lines: [SavedLine], lot_count: Int) -> Bool {
   every line in lines {
     0 <= line.lot < lot_count and line.taken >= 1 and 0 <= line.returned <= line.taken
   }
 }
 
-// Rule 6.
+// Rule 6 of loading.
 internal spec fn are_sound_needs<K: Key, Data, Time>(
   lines: [SavedLine],
   lots: [SavedLot<K, Data, Time>],
@@ -56,7 +56,7 @@ internal spec fn are_sound_needs<K: Key, Data, Time>(
   }
 }
 
-// Rule 7.
+// Rule 7 of loading.
 internal spec fn are_sound_sources<K, Data, Time: Plain + Ordered>(
   receipt: SavedReceipt<Time>,
   lots: [SavedLot<K, Data, Time>],
@@ -71,7 +71,7 @@ internal spec fn shown_taken(lines: [SavedLine], lot: Int) -> Int {
   lines.sum(line => if line.lot == lot { line.taken } else { 0 })
 }
 
-// Rule 8.
+// Rule 8 of loading.
 internal spec fn are_accounted_for<K, Data, Time>(books: Books<K, Data, Time>) -> Bool {
   every at, lot in books.lots {
     lot.withdrawn == books.receipts.sum(receipt => shown_outstanding(receipt.lines, at))
