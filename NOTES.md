@@ -35,12 +35,7 @@ There are none.
 The rules of loading are those numbered in README.md's table of refused texts.
 - Data loses what its own JSON leaves out, and is saved all the same: a `RawJson` loses its spacing, and a skipped field gets its default. Data needn't have `==`, so the bag can't see the loss.
 - A `Tree` counts as JSON that's read, so a name that's repeated in one is refused by rule 1 of loading. A record that keeps its unknown members may have any, but one of them that itself comes twice is refused by that rule too.
+- An Int key, data or time is of the wrong type, by rule 1 of loading, if it doesn't fit in an Int or is written as `10.0` or `"10"`. Unlike a count, a very large one such as `"9007199254740993"` may be in quotes.
 - A version that's missing, or isn't a number, is refused by rule 1 of loading, as is a text of any version that's cut short. Rule 2 of loading is for a whole JSON object whose version is another number.
 - What a receipt takes from a lot, for rule 7 of loading, is the sum of all its lines for that lot, whatever has been returned.
 - Of several lines in one receipt that break the same rule of loading, the earliest is reported. A lower rule comes first, even on a later line.
-
-### Accepted costs
-- Three cases may take time that grows with the square of the calls, at 4 to 10 seconds for 40,000: `single_lot` withdrawals that each leave a remnant too small for the next, returning a huge receipt one key or one lot at a time, and withdrawing or calling `available` while expired lots pile up.
-- So may refused `single_lot` withdrawals (18 seconds for 40,000), and one withdrawal with `single_lot` needs of many sizes (9 seconds for 40,000, and 80 for 100,000).
-- `destinations` copies a receipt's note for each of its lines. So tracing a lot that has 100,000 lines on a receipt with a 10 KB note takes 1 GB.
-- A key's size has no limit, and each line of a receipt has its own copy of its key. So a text with one key of 10 KB and 100,000 lines takes 1 GB to load, as the bag that it came from did, and a hostile text could use up the memory.

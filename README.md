@@ -70,7 +70,7 @@ Lots that tie go in the order that they were added.
 Needs are served as they're listed, each from what the earlier ones left. So if a key comes up twice, put the fussier need first, or it can be refused though another order would have worked.
 
 ## Using the cheapest lots first
-To prefer lots by their data, rank them yourself. For a few lots, you can list them all, as in `pantry.lots("flour").sorted_by(lot => lot.data.price).map(lot => lot.id)`. But **every listed lot is checked on every call,** even if it isn't needed. Using up 40,000 lots one at a time in that way took 46 seconds, and 27 when they were only ranked once.
+To prefer lots by their data, rank them yourself. For a few lots, you can list them all, as in `pantry.lots("flour").sorted_by(lot => lot.data.price).map(lot => lot.id)`. But **every listed lot is checked on every call,** even if it isn't needed (see "Accepted costs").
 
 With many lots, keep a ranking for each key, and list just the lots that this withdrawal needs. That takes well under a second for the same job, even if withdrawals span lots.
 ```stet
@@ -192,18 +192,19 @@ When loading, members may come in any order, with any spacing, and `expires` may
 A lot, a receipt or a line is given by its place in the text, from 0. A `LotFault` or a `LineFault` has a case for each thing that can be wrong (load_refusal.stet), and the message says all of that, as in "receipt 0, line 2: there's no such lot". Of several faults you get the first, looking at the lots in order (3, 4), then the receipts in order (3, 5, 6, 7), then rule 8 by lot.
 
 ## Costs
-With half a million lots under one key, an add, a small withdrawal or a return takes 2 or 3 microseconds. Keys and lots that hold nothing don't slow a call down, and nor do other receipts. A withdrawal or preview that asks for more than a key has is refused without going through the usable lots. These do slow a call:
-- A withdrawal steps over its key's lots that are expired but not yet discarded, and so does `available`. So call `discard_expired` now and then, which only looks at the lots that have expired.
-- A withdrawal checks every lot that a need lists, so a list of 40,000 adds about half a millisecond to each call. See "Using the cheapest lots first".
-- With `single_lot`, it also steps over the lots that are too small or that its earlier needs used up, once for each different quantity that it asks for.
-- A need with `single_lot` or `:only` depends on which lots the earlier needs take. So a withdrawal that's refused may first go through the lots for the needs before that one. If some key has too little in all, it does so only for earlier needs of the same key.
-- A return looks at each line of its receipt.
+With half a million lots under one key, an add, a small withdrawal, a return or a correction takes a few microseconds. Keys and lots that hold nothing don't slow a call down, and nor do other receipts. A withdrawal that asks for more than a key has is refused without going through the usable lots. Saving and loading take time in proportion to the text, which is about a second for both with 200,000 lots and 200,000 receipts.
 
-A correction isn't slowed by its lot's earlier withdrawals, even after loading. Correcting each of 200,000 lots under one key took a quarter of a second in all.
+The bag lives in memory, and never forgets a lot or a receipt. Half a million of each take about 320 MB.
 
-The bag lives in memory, and never forgets a lot or a receipt. Half a million of each took about 320 MB at the peak.
-
-Saving and loading take time roughly in proportion to the text: about a second for both, with 200,000 lots and 200,000 receipts. The exception is a very long key, which loading copies for each receipt's line that has it, as withdrawing did.
+### Accepted costs
+These are known, and the package's owner has accepted them. A job that keeps meeting one of the first five takes time that grows with the square of its size.
+- **Expired lots.** A withdrawal and `available` step over their key's expired lots until those are discarded, which takes 4 to 10 seconds for 40,000 calls while they pile up. So call `discard_expired` now and then, which only looks at the lots that have expired.
+- **Long lists.** Every lot that a need lists is checked on every call. Using up 40,000 lots one at a time takes 27 seconds if each call lists them all, and 46 if it ranks them too.
+- **Single lots.** A `single_lot` need steps over the lots that are too small. So 40,000 withdrawals take 4 to 10 seconds if each leaves a remnant too small for the next, and 18 if they're refused. One withdrawal does that again for each different quantity, which takes 9 seconds for 40,000 quantities and 80 for 100,000.
+- **Refusals after other needs.** A withdrawal that has a `single_lot` or `:only` need may go through the earlier needs' lots before it's refused. If some key has too little in all, it does so only for earlier needs of the same key as that need.
+- **Large receipts.** A return looks at each line of its receipt, so returning 40,000 lines one key or one lot at a time takes 4 to 10 seconds.
+- **Long keys.** A key's size has no limit, and each line of a receipt has its own copy. A key of 10 KB on 100,000 lines takes 1 GB, in a bag or when it's loaded, so a hostile text could use up the memory.
+- **Long notes.** `destinations` copies a receipt's note for each of its lines, so a note of 10 KB on 100,000 lines takes 1 GB too.
 
 ## What's proved
 - **No unit appears or vanishes.** For every lot, the units held, withdrawn and discarded add up to the units received. Its withdrawn units are exactly those still out on receipts, and a key's counts are the sums of its lots'. A lot keeps the key, data and arrival that it was added with, and only a correction changes its expiry.
