@@ -123,3 +123,32 @@ test "neither its arrival nor another lot's withdrawal limits a lot's expiry" {
   expect bag.correct_expiry(lot_1, Int.min_value()) == 6
   expect Eggs.load(bag.save()).available("eggs", 0) == 21
 }
+
+test "a lot's latest receipt is still known after loading, and gives way only to a later one" {
+  var bag = Eggs.new()
+  bag.add("eggs", 10, (), arrived: 1)
+  for day in [9, 4] { bag.withdraw("eggs", 1, now: day) }
+  bag = Eggs.load(bag.save())
+  bag.withdraw("eggs", 1, now: 9)
+  expect bag.correct_expiry(lot_0, 9) fails :expiry_too_early(0, 0)
+
+  bag.withdraw("eggs", 1, now: 12)
+  expect bag.correct_expiry(lot_0, 10) fails :expiry_too_early(0, 3)
+  expect bag.correct_expiry(lot_0, 13) is none
+}
+
+test "a loaded bag refuses, chooses and discards by a corrected expiry" {
+  var bag = Bag<Text, (), Int>.new()
+  bag.add("milk", 2, (), arrived: 1, expires: 8)
+  bag.add("eggs", 3, (), arrived: 1, expires: 2)
+  bag.add("milk", 4, (), arrived: 2, expires: 9)
+  bag.add("tea", 5, (), arrived: 1, expires: 10)
+  bag.correct_expiry(lot_2, 5)
+  bag = Bag<Text, (), Int>.load(bag.save())
+
+  expect bag.withdraw("milk", 1, now: 9) fails :not_enough(Shortage { available: 0, .. })
+  lines = bag.withdraw("milk", 1, now: 4, order: :earliest_expiry).lines
+  expect lines.map(line => line.lot) == [lot_2]
+  expect bag.discard_expired(9).map(portion => (portion.lot, Int(portion.units)))
+    == [(lot_2, 3), (lot_0, 2), (lot_1, 3)]
+}

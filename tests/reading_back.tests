@@ -44,6 +44,26 @@ test "a name that's repeated inside an unknown member loads, if the record keeps
   expect Bag<Text, Closed, Int>.load(edited(text, `,"a":2`, "")) fails :malformed(_)
 }
 
+test "an unknown member that itself comes twice is refused, though the record keeps those" {
+  var bag = Bag<Text, Open, Int>.new()
+  bag.add("eggs", 6, Open { name: "x" }, arrived: 1)
+  text = edited(bag.save(), `{"name":"x"}`, `{"name":"x","more":1,"more":2}`)
+  expect Bag<Text, Open, Int>.load(text) fails :malformed(_)
+}
+
+data Stored { name: Text, shelf: Int = 0 }
+
+Stored is Json { skip shelf }
+
+test "data is saved without what its own JSON leaves out" {
+  var bag = Bag<Text, Stored, Int>.new()
+  bag.add("eggs", 6, Stored { name: "x", shelf: 7 }, arrived: 1)
+  text = bag.save()
+  expect text.contains(`"data":{"name":"x"},`)
+  expect Bag<Text, Stored, Int>.load(text).all_lots()[0].data == Stored { name: "x", shelf: 0 }
+  expect bag.all_lots()[0].data.shelf == 7
+}
+
 type Trees = Bag<Text, Tree, Int>
 
 fn lists(depth: Int) -> Tree {
@@ -190,6 +210,16 @@ test "a time may be written as null, but not an expiry, which would load as none
   expires: Bit,
 ) {
   expect is_saved(0, 0, Turn(at), Turn(expires), Turn(at)) == (expires != 0)
+}
+
+test "a bag that can't be saved because of an expiry is mended by a correction" {
+  var bag = Bag<Text, (), Turn>.new()
+  eggs = bag.add("eggs", 6, (), arrived: Turn(1), expires: Turn(0))
+  expect bag.save() fails :unreadable_lot(0, :expiry)
+
+  bag.correct_expiry(eggs, Turn(5))
+  loaded = Bag<Text, (), Turn>.load(bag.save())
+  expect loaded.available("eggs", Turn(4)) == 6 and loaded.available("eggs", Turn(5)) == 0
 }
 
 test "a refusal names the first lot that can't be read back, or else the first receipt" {
