@@ -47,9 +47,7 @@ pub type Bag<K: Key + Copy + Owned, Data: Owned = (), Time: Plain + Key + Ordere
   ledger: Ledger<K, Data, Time>,
   shelves: Shelves<K, Time>,
 }
-  claim @shelves.list_only(@ledger.lots) and @shelves.list_all(@ledger.lots)
-  claim @shelves.list_no_empty(@ledger.lots, unfiled: [])
-  claim @shelves.list_dated(@ledger.lots)
+  claim @shelves.agree_with(@ledger.lots, unfiled: [])
 
 pub fn Bag.new() -> Bag<K, Data, Time> { Bag { ledger: Ledger.new(), shelves: Shelves.new() } }
 
@@ -82,6 +80,7 @@ pub fn Bag.add(
 
   id = @ledger.add(key, units, data, arrived, expires)
   @shelves.refile(@ledger.lots[Int(id)])
+  prove @shelves.list_dated(@ledger.lots)  // The shelves' agreement is slow to prove in one piece.
   id
 }
 
@@ -159,9 +158,7 @@ pub fn Bag.withdraw_all(
   id = @ledger.withdraw(@preview(needs, now), now, note)
   receipt = @ledger.receipts[Int(id)]
   for position, line in receipt.lines {
-    invariant @shelves.list_only(@ledger.lots) and @shelves.list_all(@ledger.lots)
-    invariant @shelves.list_no_empty(@ledger.lots, unfiled: receipt.lines[position..])
-    invariant @shelves.list_dated(@ledger.lots)
+    invariant @shelves.agree_with(@ledger.lots, unfiled: receipt.lines[position..])
 
     @shelves.refile(@ledger.lots[Int(line.lot)])
   }
@@ -443,6 +440,7 @@ pub fn Bag.correct_expiry(edit self, id: LotId, expires: Time?) -> ignorable Tim
   @shelves.unfile(@ledger.lots[Int(id)])
   @ledger.set_expiry(id, expires)
   @shelves.refile(@ledger.lots[Int(id)])
+  prove @shelves.list_dated(@ledger.lots)  // The shelves' agreement is slow to prove in one piece.
   previous
 }
 
@@ -592,9 +590,7 @@ fn Bag.restore(take books: Books<K, Data, Time>) -> Bag<K, Data, Time> fails Loa
   ledger = Ledger.restore(lots, receipts)
   var shelves = Shelves<K, Time>.new()
   for at, lot in ledger.lots {
-    invariant shelves.list_only(ledger.lots[..at]) and shelves.list_all(ledger.lots[..at])
-    invariant shelves.list_no_empty(ledger.lots[..at], unfiled: [])
-    invariant shelves.list_dated(ledger.lots[..at])
+    invariant shelves.agree_with(ledger.lots[..at], unfiled: [])
 
     shelves.refile(lot)
   }

@@ -176,6 +176,15 @@ internal spec fn Shelves.has(self, key: K, order: Order, at: Rank<Time>) -> Bool
     and (if order == :oldest { shelf.by_arrival.has(at) } else { shelf.by_expiry.has(at) })
 }
 
+// The shelves have just the lots that hold units, and perhaps some that these lines have emptied.
+internal spec fn Shelves.agree_with<K: Key + Copy + Owned, Time: Plain + Key + Ordered, Data: Owned>(
+  self,
+  lots: [Lot<K, Data, Time>],
+  unfiled: [Line<K>],
+) -> Bool {
+  @list_only(lots) and @list_all(lots) and @list_no_empty(lots, unfiled) and @list_dated(lots)
+}
+
 // Whatever is listed is a lot, under its own key and at its own rank.
 internal spec fn Shelves.list_only<K: Key + Copy + Owned, Time: Plain + Key + Ordered, Data: Owned>(
   self,
@@ -207,7 +216,7 @@ internal spec fn Shelves.list_all<K: Key + Copy + Owned, Time: Plain + Key + Ord
 }
 
 // No lot that's empty is listed, unless it's one of those that are still to be refiled.
-internal spec fn Shelves.list_no_empty<K: Key + Copy + Owned, Time: Plain + Key + Ordered, Data: Owned>(
+spec fn Shelves.list_no_empty<K: Key + Copy + Owned, Time: Plain + Key + Ordered, Data: Owned>(
   self,
   lots: [Lot<K, Data, Time>],
   unfiled: [Line<K>],
