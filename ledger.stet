@@ -106,6 +106,8 @@ internal fn Ledger.restore(
   Ledger { lots, receipts, totals, lines_by_lot, latest_by_lot }
 }
 
+internal fn Ledger.counts(self, key: K) -> Counts { @totals.get(key) else Counts.empty() }
+
 internal fn Ledger.add(
   edit self,
   key: K,
@@ -114,7 +116,7 @@ internal fn Ledger.add(
   arrived: Time,
   expires: Time?,
 ) -> LotId {
-  proved require (@totals.get(key) else Counts.empty()).received + units <= Int.max_value()
+  proved require @counts(key).received + units <= Int.max_value()
 
   id = LotId(@lots.size)
   @lots.push(Lot.new(id, key, Counts.of(held: units), data, arrived, expires))

@@ -70,6 +70,14 @@ internal spec fn units_of(portions: [Portion], lot: LotId) -> Int {
   portions.sum(portion => if portion.lot == lot { portion.units } else { 0 })
 }
 
+// Each is some units of a lot that exists.
+internal spec fn are_portions<K: Owned, Data: Owned, Time: Plain + Ordered>(
+  portions: [Portion],
+  lots: [Lot<K, Data, Time>],
+) -> Bool {
+  portions.all(portion => portion.units > 0 and lots.get(Int(portion.lot)) is not none)
+}
+
 pub type Lot<K: Owned, Data: Owned, Time: Plain + Ordered> {
   pub readonly id: LotId,
   pub readonly key: K,

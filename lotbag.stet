@@ -4,11 +4,12 @@ pub module
 
 import json { Json }
 import ./audit as audit_rules { audit }
+import ./availability { available_units, expired_portions }
 import ./books as book_types { Books, are_sound, books_of, contents_of, show }
 import ./form { read_books, write_books }
 import ./ledger { Ledger, are_totals, are_withdrawn, is_from_usable_lot }
 import ./load_refusal
-import ./lot as lot_types { expired_units, portions_add_up_by_lot, units_of }
+import ./lot as lot_types { are_portions, expired_units, units_of }
 import ./plan as plan_types {
   are_in_order, are_in_stock, demand, is_blocked, is_overdrawn, is_shortage, is_well_formed, meets,
   plan, stock, trial_of, wanted_by_key,
@@ -18,7 +19,7 @@ import ./receipt as receipt_types {
 }
 import ./refusal as refusal_types
 import ./save_refusal
-import ./shelf as shelf_types { Queue, Shelves, are_by_expiry, goes_before, is_among, rank }
+import ./shelf as shelf_types { Shelves, goes_before, is_among, rank }
 
 pub type LotId = lot_types.LotId
 pub type Units = lot_types.Units
@@ -379,10 +380,10 @@ pub fn Bag.discard_expired(edit self, now: Time) -> ignorable List<Portion> {
   claim @all_lots().all(lot => not lot.is_expired(now) or lot.counts.held == 0)
 
   // The portions are the units that were written off, and nothing else has changed.
-  claim @are_portions(result) and @ledger.is_after_discards(old @ledger, result)
+  claim are_portions(result, @all_lots()) and @ledger.is_after_discards(old @ledger, result)
 
   proof @shelves.dated.is_ascending_when_valid()
-  portions = @key_by_key(@expired(@shelves.dated, now))
+  portions = @key_by_key(expired_portions(@shelves.dated, @ledger.lots, now))
   prove every lot in @all_lots() { units_of(portions, lot.id) == expired_units(lot, now) }
 
   for at, portion in portions {
@@ -397,8 +398,8 @@ pub fn Bag.discard_expired(edit self, now: Time) -> ignorable List<Portion> {
 
 // Puts the portions in the order of `keys()`. Those of one key stay in the order that they had.
 fn Bag.key_by_key(self, portions: [Portion]) -> List<Portion> {
-  proved require @are_portions(portions)
-  claim @are_portions(result)
+  proved require are_portions(portions, @all_lots())
+  claim are_portions(result, @all_lots())
   claim every lot in @all_lots() { units_of(result, lot.id) == units_of(portions, lot.id) }
 
   var placed = portions.map(portion => {
@@ -442,37 +443,6 @@ pub fn Bag.correct_expiry(edit self, id: LotId, expires: Time?) -> ignorable Tim
   @shelves.refile(@ledger.lots[Int(id)])
   prove @shelves.list_dated(@ledger.lots)  // The shelves' agreement is slow to prove in one piece.
   previous
-}
-
-// What a queue's expired lots still hold, from the earliest expiry on.
-fn Bag.expired(self, queue: Queue<Time>, now: Time) -> List<Portion> {
-  proved require queue.is_valid() and are_by_expiry(queue.entries(), @all_lots())
-  claim @are_portions(result)
-  claim every lot in @all_lots() {
-    units_of(result, lot.id)
-      == if is_among(lot, queue.entries(), :earliest_expiry) { expired_units(lot, now) } else { 0 }
-  }
-
-  var portions = List<Portion>()
-  for entry in queue.iter() {
-    invariant are_by_expiry(_rest.entries(), @all_lots())
-    invariant _rest.entries().all(later => queue.entries().any(each => each.key == later.key))
-    invariant every lot in @all_lots() {
-      units_of(portions, lot.id)
-        == if is_among(lot, queue.entries(), :earliest_expiry)
-            and not is_among(lot, _rest.entries(), :earliest_expiry) {
-              expired_units(lot, now)
-            } else {
-              0
-            }
-    }
-
-    lot = @ledger.lots[Int(entry.key.lot)]
-    if not lot.is_expired(now) { break }
-    portions.push(Portion { lot: lot.id, units: lot.counts.held })
-  }
-
-  portions
 }
 
 pub fn Bag.lot(self, id: LotId) -> read Lot<K, Data, Time>? { @ledger.lots.get(Int(id)) }
@@ -527,7 +497,7 @@ pub fn Bag.keys(self) -> List<K> {
 pub fn Bag.counts(self, key: K) -> Counts {
   claim are_totals(result, key, @all_lots())
 
-  @ledger.totals.get(key) else Counts.empty()
+  @ledger.counts(key)
 }
 
 // The most that could be withdrawn under a key at `now`.
@@ -535,15 +505,7 @@ pub fn Bag.available(self, key: K, now: Time) -> Int {
   claim result == @all_lots()
     .sum(lot => if lot.key == key { lot.counts.held - expired_units(lot, now) } else { 0 })
 
-  queue = @shelves.queue(key, :earliest_expiry) else return 0
-  expired = @expired(queue, now)
-  proof portions_add_up_by_lot(expired, @all_lots())
-  prove expired.sum(portion => portion.units) <= @counts(key).held
-  prove every at in 0..=expired.size {
-    0 <= expired[..at].sum(portion => portion.units) <= expired.sum(portion => portion.units)
-  }
-
-  @counts(key).held - expired.sum(portion => portion.units)
+  available_units(key, @ledger, @shelves, now)
 }
 
 pub fn Bag.receipt(self, id: ReceiptId) -> read Receipt<K, Time>? { @ledger.receipts.get(Int(id)) }
@@ -611,11 +573,6 @@ spec fn Bag.has_filed(
     and receipt.note == note
 }
 
-// Each is some units of a lot that exists.
-spec fn Bag.are_portions(self, portions: [Portion]) -> Bool {
-  portions.all(portion => portion.units > 0 and @lot(portion.lot) is not none)
-}
-
 // What a receipt still has outstanding, on the lines that a return is for.
 spec fn Bag.returnable(self, id: ReceiptId, scope: Scope<K>) -> Int {
   if @receipt(id) is some(receipt) { outstanding_in(receipt.lines, scope) } else { 0 }
@@ -639,7 +596,7 @@ spec fn Bag.has_returned(
 
 // The portions are the units that the lots have gained, and none of them is empty.
 spec fn Bag.has_gained(self, before: Bag<K, Data, Time>, portions: [Portion]) -> Bool {
-  @are_portions(portions)
+  are_portions(portions, @all_lots())
     and @all_lots().size == before.all_lots().size
     and every at, lot in @all_lots() {
       lot.counts.held == before.all_lots()[at].counts.held + units_of(portions, lot.id)

@@ -120,7 +120,7 @@ internal proof fn Ledger.returnable_fits(self, id: ReceiptId, scope: Scope<K>) {
   match scope {
     :of_key(key) => {
       key_adds_up_by_lot(lines, key, @lots)
-      prove outstanding_in(lines, scope) <= (@totals.get(key) else Counts.empty()).withdrawn
+      prove outstanding_in(lines, scope) <= @counts(key).withdrawn
     }
     :of_lot(lot) => prove outstanding_in(lines, scope) == outstanding_from(lines, lot)
   }
