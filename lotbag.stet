@@ -11,8 +11,7 @@ import ./ledger { Ledger, are_totals, are_withdrawn, is_from_usable_lot }
 import ./load_refusal
 import ./lot as lot_types { are_portions, expired_units, units_of }
 import ./plan as plan_types {
-  are_in_order, are_in_stock, demand, is_blocked, is_overdrawn, is_shortage, is_well_formed, meets,
-  plan, stock, trial_of, wanted_by_key,
+  are_in_order, are_in_stock, is_blocked, is_overdrawn, is_well_formed, meets, plan,
 }
 import ./receipt as receipt_types {
   Scope, are_returned_last_first, are_taken_before, destinations_in, is_in, outstanding_in,
@@ -169,71 +168,7 @@ pub fn Bag.withdraw_all(
 
 // Returns the lines that `withdraw_all` would put on its receipt, or fails as it would.
 pub fn Bag.preview(self, needs: [Need<K>], now: Time) -> List<Line<K>> fails Refusal<K> {
-  if @first_shortage(needs, now) is some(shortage) {
-    // It will be refused, but perhaps for another reason first.
-    _ = plan(trial_of(needs[..=shortage.need]), @ledger.lots, @shelves, now)
-    fail :not_enough(shortage)
-  }
-
-  plan(needs, @ledger.lots, @shelves, now)
-}
-
-// Looks for the first need that asks for more than its key has left, going by the keys' totals. It
-// doesn't look where that would save no time.
-fn Bag.first_shortage(self, needs: [Need<K>], now: Time) -> Shortage<K>? {
-  claim if result is some(shortage) { is_shortage(shortage, needs, @all_lots(), now) }
-
-  if needs.all(need => need.is_choosy()) { return none }
-
-  var left_by_key = Map<K, Int>()
-  for key, wanted in wanted_by_key(needs) {
-    invariant every each: K {
-      if left_by_key.get(each) is some(left) { left == stock(each, @all_lots(), Map(), now) }
-    }
-
-    if not @is_plainly_stocked(key, wanted, now) { left_by_key[key] = @available(key, now) }
-  }
-
-  for position, need in needs {
-    invariant needs[..position].all(earlier => earlier.quantity >= 0)
-    invariant every key: K {
-      if left_by_key.get(key) is some(left) {
-        left == stock(key, @all_lots(), Map(), now) - demand(key, needs[..position])
-      }
-    }
-
-    if need.quantity < 0 { return none }
-    edit left = left_by_key.get(need.key) else continue
-    if need.quantity > left {
-      return Shortage { need: position, key: need.key, wanted: need.quantity, available: left }
-    }
-
-    left -= need.quantity
-  }
-
-  none
-}
-
-// Says whether the lots that expire last have enough, reading one for each lot that has expired.
-// That spares a call of `available`, which steps over expired lots that a withdrawal may not reach.
-fn Bag.is_plainly_stocked(self, key: K, wanted: Int, now: Time) -> Bool {
-  queue = @shelves.queue(key, :earliest_expiry) else return false
-  var missing = wanted, from_first = queue.iter()
-  for entry in queue.iter().descending() {
-    invariant @shelves.are_queued(_rest.entries(), key, :earliest_expiry)
-    invariant from_first.is_valid() and not from_first.is_reversed()
-    invariant @shelves.are_queued(from_first.entries(), key, :earliest_expiry)
-
-    lot = @ledger.lots[Int(entry.key.lot)]
-    if lot.is_expired(now) { break }
-    if missing <= lot.counts.held { return true }
-    missing -= lot.counts.held
-
-    early = from_first.next() else break
-    if not @ledger.lots[Int(early.key.lot)].is_expired(now) { break }
-  }
-
-  false
+  plan(needs, @ledger, @shelves, now)
 }
 
 // Returns units of a key to the lots that a receipt took them from, and says which those were. The

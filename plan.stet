@@ -1,9 +1,11 @@
-// Chooses the lots for a withdrawal. It only reads the bag, so a refusal has nothing to undo.
+// Plans a withdrawal: it chooses the lots, or says why it can't. It only reads the bag, so a
+// refusal has nothing to undo.
 
 part proofs/plan
 
 import sorted
-import ./ledger { is_from_usable_lot }
+import ./availability { available_units }
+import ./ledger { Ledger, is_from_usable_lot }
 import ./lot { Lot, LotId, Units }
 import ./receipt { Line, are_itemized, outstanding_from }
 import ./refusal { Refusal, Shortage }
@@ -24,12 +26,73 @@ pub data Need<K: Owned> {
   choice: Choice = :any_lot,
 }
 
-// Whether it matters which lots the units are in, so that it can be refused though its key has
-// enough.
-internal fn Need.is_choosy(self) -> Bool { @single_lot or @choice is :only(_) }
+// Whether only some of its key's lots will do, so that it can be refused though the key has enough.
+fn Need.restricts_lots(self) -> Bool { @single_lot or @choice is :only(_) }
+
+// Returns the lines that would meet all the needs, or fails for the first need that can't be met.
+// `choose_lots` alone would give the same answer, but it only finds that a key has too little by
+// going through all of its lots. So the keys' totals are asked first.
+internal fn plan<K: Key + Copy + Owned, Data: Owned, Time: Plain + Key + Ordered>(
+  needs: [Need<K>],
+  ledger: Ledger<K, Data, Time>,
+  shelves: Shelves<K, Time>,
+  now: Time,
+) -> List<Line<K>> fails Refusal<K> {
+  proved require shelves.agree_with(ledger.lots, unfiled: [])
+
+  if first_shortage(needs, ledger, shelves, now) is some(shortage) {
+    earlier = refusal_before_shortage(needs[..=shortage.need], ledger.lots, shelves, now)
+    fail earlier else :not_enough(shortage)
+  }
+
+  choose_lots(needs, ledger.lots, shelves, now)
+}
+
+// Looks for the first need that asks for more than its key has left, going by the keys' totals. It
+// doesn't look where that would save no time.
+fn first_shortage<K: Key + Copy + Owned, Data: Owned, Time: Plain + Key + Ordered>(
+  needs: [Need<K>],
+  ledger: Ledger<K, Data, Time>,
+  shelves: Shelves<K, Time>,
+  now: Time,
+) -> Shortage<K>? {
+  proved require shelves.agree_with(ledger.lots, unfiled: [])
+  claim if result is some(shortage) { is_shortage(shortage, needs, ledger.lots, now) }
+
+  if needs.all(need => need.restricts_lots()) { return none }
+
+  var left_by_key = Map<K, Int>()
+  for key, wanted in wanted_by_key(needs) {
+    invariant every each: K {
+      if left_by_key.get(each) is some(left) { left == stock(each, ledger.lots, Map(), now) }
+    }
+
+    if last_lots_cover(wanted, key, ledger.lots, shelves, now) { continue }
+    left_by_key[key] = available_units(key, ledger, shelves, now)
+  }
+
+  for position, need in needs {
+    invariant needs[..position].all(earlier => earlier.quantity >= 0)
+    invariant every key: K {
+      if left_by_key.get(key) is some(left) {
+        left == stock(key, ledger.lots, Map(), now) - demand(key, needs[..position])
+      }
+    }
+
+    if need.quantity < 0 { return none }
+    edit left = left_by_key.get(need.key) else continue
+    if need.quantity > left {
+      return Shortage { need: position, key: need.key, wanted: need.quantity, available: left }
+    }
+
+    left -= need.quantity
+  }
+
+  none
+}
 
 // The units that the needs ask of each key. A total stops at the most that a key could hold.
-internal fn wanted_by_key<K: Key + Copy + Owned>(needs: [Need<K>]) -> Map<K, Int> {
+fn wanted_by_key<K: Key + Copy + Owned>(needs: [Need<K>]) -> Map<K, Int> {
   var totals = Map<K, Int>()
   for need in needs {
     edit total = totals.get_or_insert(need.key, 0)
@@ -39,16 +102,61 @@ internal fn wanted_by_key<K: Key + Copy + Owned>(needs: [Need<K>]) -> Map<K, Int
   totals
 }
 
-// Returns needs that are refused as these are, for a wrong lot in a list or for being choosy, but
-// that read few lots. A need only keeps its quantity if that could affect a choosy one.
-internal fn trial_of<K: Key + Copy + Owned>(needs: [Need<K>]) -> List<Need<K>> {
-  var trial = copy needs, choosy_keys = Set<K>()
-  for edit need in reverse trial {
-    if need.is_choosy() { choosy_keys.add(need.key) }
-    if not choosy_keys.has(need.key) { need.quantity = 0 }
+// Says whether the few lots of a key that expire last hold all that's wanted. If not, the key may
+// still have enough.
+//
+// This spares a call of `available_units`, which steps over every expired lot, though a withdrawal
+// may reach none of them. So "few" is one more than have expired: past that, the call is quicker.
+fn last_lots_cover<K: Key + Copy + Owned, Data: Owned, Time: Plain + Key + Ordered>(
+  wanted: Int,
+  key: K,
+  lots: [Lot<K, Data, Time>],
+  shelves: Shelves<K, Time>,
+  now: Time,
+) -> Bool {
+  proved require are_indexed(lots, shelves)
+
+  queue = shelves.queue(key, :earliest_expiry) else return false
+  var missing = wanted, allowance = queue.iter()
+  for entry in queue.iter().descending() {
+    invariant shelves.are_queued(_rest.entries(), key, :earliest_expiry)
+    invariant allowance.is_valid() and not allowance.is_reversed()
+    invariant shelves.are_queued(allowance.entries(), key, :earliest_expiry)
+
+    lot = lots[Int(entry.key.lot)]
+    if lot.is_expired(now) { break }
+    if missing <= lot.counts.held { return true }
+    missing -= lot.counts.held
+
+    // The expired lots are first in the queue, and each allows one more step. They're counted off
+    // one at a time, since counting them beforehand is the very cost that's to be spared.
+    counted = allowance.next() else break
+    if not lots[Int(counted.key.lot)].is_expired(now) { break }
   }
 
-  trial
+  false
+}
+
+// The last of these needs is short by its key's total. Returns any refusal that comes before that
+// one: for a wrong lot in a list, or for a need that restricts its lots.
+fn refusal_before_shortage<K: Key + Copy + Owned, Data: Owned, Time: Plain + Key + Ordered>(
+  needs: [Need<K>],
+  lots: [Lot<K, Data, Time>],
+  shelves: Shelves<K, Time>,
+  now: Time,
+) -> Refusal<K>? {
+  proved require are_indexed(lots, shelves)
+
+  // A need for 0 has its list checked, but goes through no other lots. So a need only keeps its
+  // quantity if it restricts its lots, or could empty those of a later need that does.
+  var trial = copy needs, restricted_keys = Set<K>()
+  for edit need in reverse trial {
+    if need.restricts_lots() { restricted_keys.add(need.key) }
+    if not restricted_keys.has(need.key) { need.quantity = 0 }
+  }
+
+  _ = choose_lots(trial, lots, shelves, now) catch refusal { return refusal }
+  none
 }
 
 // The units of each lot that are already promised to this withdrawal.
@@ -62,8 +170,8 @@ fn kind_of<K: Copy + Owned>(need: Need<K>) -> Kind<K> {
   Kind { key: need.key, order: need.order, least: if need.single_lot { need.quantity } else { 1 } }
 }
 
-// Returns the lines that would meet all the needs. Each need gets what the earlier ones have left.
-internal fn plan<K: Key + Copy + Owned, Data: Owned, Time: Plain + Key + Ordered>(
+// Goes through the lots for each need in turn, which gets what the earlier ones have left.
+fn choose_lots<K: Key + Copy + Owned, Data: Owned, Time: Plain + Key + Ordered>(
   needs: [Need<K>],
   lots: [Lot<K, Data, Time>],
   shelves: Shelves<K, Time>,

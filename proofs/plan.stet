@@ -66,7 +66,7 @@ internal spec fn are_in_stock<K: Key + Owned, Data: Owned, Time: Plain + Ordered
   needs.all(need => is_plain(need) and demand(need.key, needs) <= stock(need.key, lots, Map(), now))
 }
 
-internal spec fn demand<K: Key + Owned>(key: K, needs: [Need<K>]) -> Int {
+spec fn demand<K: Key + Owned>(key: K, needs: [Need<K>]) -> Int {
   needs.sum(need => if need.key == key { need.quantity } else { 0 })
 }
 
@@ -87,7 +87,7 @@ spec fn usable_units<K: Owned, Data: Owned, Time: Plain + Ordered>(
   if lot.expires is some(expiry) and expiry <= now { 0 } else { lot.counts.held - taken }
 }
 
-internal spec fn stock<K: Key + Owned, Data: Owned, Time: Plain + Ordered>(
+spec fn stock<K: Key + Owned, Data: Owned, Time: Plain + Ordered>(
   key: K,
   lots: [Lot<K, Data, Time>],
   reserved: Reserved,
@@ -337,7 +337,7 @@ spec fn left_for<K: Key + Owned, Data: Owned, Time: Plain + Ordered>(
 }
 
 // The shortage is a real one, and its numbers are right.
-internal spec fn is_shortage<K: Key + Owned, Data: Owned, Time: Plain + Ordered>(
+spec fn is_shortage<K: Key + Owned, Data: Owned, Time: Plain + Ordered>(
   shortage: Shortage<K>,
   needs: [Need<K>],
   lots: [Lot<K, Data, Time>],
