@@ -245,7 +245,6 @@ fn meet<K: Key + Copy + Owned, Data: Owned, Time: Plain + Key + Ordered>(
     result.all(line => is_in_turn(line, need, lots, reserved, now))
   }
 
-  claim if is_plain(need) and need.quantity <= stock(need.key, lots, old reserved, now) { succeeds }
   claim if can_meet(need, lots, lot => spare(lot, old reserved, now)) { succeeds }
   claim if succeeds { is_well_formed(need, lots) }
 
@@ -295,11 +294,6 @@ fn meet<K: Key + Copy + Owned, Data: Owned, Time: Plain + Key + Ordered>(
 
   proof stock_falls(need.key, search.lines, old reserved, reserved, lots, now)
   if search.missing > 0 {
-    prove every lot in lots {
-      if is_plain(need) and lot.key == need.key { spare(lot, reserved, now) == 0 }
-    }
-
-    prove if is_plain(need) { stock(need.key, lots, reserved, now) == 0 }
     proof cannot_be_met(need, search.lines, old reserved, reserved, lots, now)
     shortage = Shortage {
       need: position,

@@ -52,7 +52,7 @@ spec fn are_reserved<K: Key + Owned, Data: Owned, Time: Plain + Ordered>(
     }
 }
 
-// A need that any of its key's lots can go toward.
+// Nothing but its key's stock could get the need refused: it lists no lots, and may span several.
 spec fn is_plain<K: Owned>(need: Need<K>) -> Bool {
   need.quantity >= 0 and not need.single_lot and need.choice is :any_lot
 }
