@@ -2,6 +2,7 @@
 // with another from the same run, so the machine's speed doesn't matter.
 
 import lotbag { Bag, Choice, LotId, Need, Order, ReceiptId, Refusal }
+import ./harness { check }
 
 type Stock = Bag<Int, (), Int>
 
@@ -76,28 +77,26 @@ fn make(edit bag: Stock, call: Call, n: Int) {
   match call {
     :add => bag.add(ore, 1, (), arrived: 1, expires: 9)
     :withdraw => bag.withdraw(ore, 1, now, order: order, single_lot: n % 3 == 0)
-    :preview => check(bag.preview([Need { key: ore, quantity: 1, order }], now).size == 1)
+    :preview =>
+      check(bag.preview([Need { key: ore, quantity: 1, order }], now).size == 1, "a preview")
     :give_back => bag.give_back(ReceiptId(1), ore, 1)
     :give_back_to_lot => bag.give_back_to_lot(ReceiptId(1), LotId(1), 1)
     :give_back_all => bag.give_back_all(bag.withdraw(ore, 1, now).id)
     :discard => bag.discard(LotId(1), 1)
     :discard_expired => {
       bag.add(ore, 1, (), arrived: 0, expires: now)
-      check(bag.discard_expired(now).size == 1)
+      check(bag.discard_expired(now).size == 1, "what had expired")
     }
     :correct_expiry => {
       bag.correct_expiry(bag.add(ore, 1, (), arrived: 1, expires: 9), 9 + now)
       bag.correct_expiry(LotId(0), now)
     }
-    :available => check(bag.available(ore, now) > 0)
-    :counts => check(bag.counts(ore).held > 0)
-    :destinations => check(bag.destinations(LotId(0))?.size == 1)
-    :look_up => check(bag.lot(LotId(1)) is not none and bag.receipt(ReceiptId(1)) is not none)
+    :available => check(bag.available(ore, now) > 0, "what's available")
+    :counts => check(bag.counts(ore).held > 0, "the counts")
+    :destinations => check(bag.destinations(LotId(0))?.size == 1, "the destinations")
+    :look_up =>
+      check(bag.lot(LotId(1)) is not none and bag.receipt(ReceiptId(1)) is not none, "a lookup")
   }
-}
-
-fn check(holds: Bool) {
-  if not holds { panic("a call gave the wrong answer") }
 }
 
 // The best of a few tries, so that neither a pause of the machine nor a list's growing counts.
@@ -224,8 +223,8 @@ fn time_of_refusals(shortfall: Shortfall, usable: Int, order: Order) -> Duration
   needs = needs_of(shortfall, usable, order)
   time_of(() => {
     for now in 1..9 {
-      check(is_short(() => _ = bag.preview(needs, now)))
-      check(is_short(() => bag.withdraw_all(needs, now)))
+      check(is_short(() => _ = bag.preview(needs, now)), "a preview's refusal")
+      check(is_short(() => bag.withdraw_all(needs, now)), "a withdrawal's refusal")
     }
   })
 }
@@ -290,7 +289,9 @@ fn time_of_corrections(take bag: Stock) -> Duration {
   time_of(() => {
     for n in 0..repeats {
       bag.withdraw(ore, 1, now: 0)
-      _ = bag.correct_expiry(LotId(0), n % 2) catch _ { check(n % 2 == 0) }
+      _ = bag.correct_expiry(LotId(0), n % 2) catch _ {
+        check(n % 2 == 0, "a correction's refusal")
+      }
     }
   })
 }

@@ -1,33 +1,65 @@
-// Runs a large bag through each call, and prints how long that took. A call whose cost grew with
-// the size of the bag would keep this running for hours.
+// Runs large bags through each call, within the harness's time limit.
 
 import lotbag { Bag, LotId, Need, Order, ReceiptId, Shortage }
 import random
 import /demo/cheapest { Ranking, rank, withdraw_cheapest }
+import ./harness { check, timed, timed_turns }
 
 const lot_count = 500_000
 
 type Stock = Bag<Text, Int, Int>
 
-fn timed<E>(what: Str, work: fn() fails E) fails E {
-  start = Clock.monotonic()
-  work()
-  Console.print("{what}: {(Clock.monotonic() - start).ms()} ms")
+fn use_many_lots_of_one_key() {
+  var bag = Stock.new(), rng = random.new(1)
+  timed("add {lot_count} lots under one key, out of order", () => {
+    for n in 0..lot_count {
+      bag.add("ore", 3, n, rng.below(lot_count), 1 + rng.below(lot_count))
+    }
+  })
+
+  timed("withdraw {lot_count} times", () => {
+    for n in 0..lot_count { bag.withdraw("ore", 2, now: 0, order: Order.all[n % 2]) }
+  })
+
+  check(bag.available("ore", 0) == lot_count, "what's left after the withdrawals")
+  timed("return part of each receipt", () => {
+    for n in 0..lot_count { bag.give_back(ReceiptId(n), "ore", 1) }
+  })
+
+  var traced = 0
+  timed("trace every lot", () => {
+    for n in 0..lot_count {
+      destinations = bag.destinations(LotId(n)) else panic("the lot was added")
+      traced += destinations.sum(to => to.taken - to.returned)
+    }
+  })
+
+  check(traced == lot_count, "the units that were traced")
+  timed("withdraw everything on one receipt, and return it", () => {
+    bag.give_back_all(bag.withdraw("ore", 2 * lot_count, now: 0).id)
+  })
+
+  timed("discard everything", () => bag.discard_expired(lot_count))
+  counts = bag.counts("ore")
+  check(counts.held == 0 and counts.discarded == 2 * lot_count, "the counts at the end")
 }
 
-fn check(holds: Bool, what: Str) {
-  if not holds { panic("wrong: {what}") }
+fn withdraw_from_many_keys() {
+  var parts = Stock.new()
+  timed("add {lot_count / 10} keys, and withdraw from them all at once", () => {
+    for n in 0..lot_count / 10 { parts.add("part {n}", 2, n, arrived: 0) }
+    needs = parts.keys().map(key => Need { key, quantity: 1 })
+    check(parts.withdraw_all(needs, now: 0).lines.size == needs.size, "a line for each key")
+  })
 }
 
 fn correct_every_lot() {
   var bag = Stock.new()
   for n in 0..200_000 { bag.add("ore", 1, n, arrived: 0, expires: 10) }
-  start = Clock.monotonic()
   timed("correct the expiries of 200000 lots", () => {
     for n in 0..200_000 { bag.correct_expiry(LotId(n), 300_000 - n) }
   })
 
-  check(Clock.monotonic() - start < 10s, "the time that the corrections took")
   check(bag.available("ore", 10) == 200_000, "what's available after the corrections")
   lines = bag.withdraw("ore", 1, now: 10, order: :earliest_expiry).lines
   check(lines.map(line => line.lot) == [LotId(199_999)], "the lot that now expires first")
@@ -39,17 +71,6 @@ fn correct_a_busy_lot() {
   for day in 0..lot_count { bag.withdraw("ore", 1, now: day) }
   timed("correct a lot that has {lot_count} receipts", () => bag.correct_expiry(lot, lot_count))
   check(bag.lot(lot)?.expires == lot_count, "the busy lot's expiry")
-}
-
-// Takes each turn, and gives up as soon as they've taken 10 seconds.
-fn timed_turns<E>(what: Str, turns: Int, take_turn: fn(Int) fails E) fails E {
-  start = Clock.monotonic()
-  timed(what, () => {
-    for turn in 0..turns {
-      take_turn(turn)
-      check(Clock.monotonic() - start < 10s, "the time that it took to {what}")
-    }
-  })
 }
 
 fn save_up_gold() {
@@ -158,46 +179,8 @@ fn use_the_cheapest_despite(hindrance: Hindrance) {
 }
 
 fn main() {
-  var bag = Stock.new(), rng = random.new(1)
-  timed("add {lot_count} lots under one key, out of order", () => {
-    for n in 0..lot_count {
-      bag.add("ore", 3, n, rng.below(lot_count), 1 + rng.below(lot_count))
-    }
-  })
-
-  timed("withdraw {lot_count} times", () => {
-    for n in 0..lot_count { bag.withdraw("ore", 2, now: 0, order: Order.all[n % 2]) }
-  })
-
-  check(bag.available("ore", 0) == lot_count, "what's left after the withdrawals")
-  timed("return part of each receipt", () => {
-    for n in 0..lot_count { bag.give_back(ReceiptId(n), "ore", 1) }
-  })
-
-  var traced = 0
-  timed("trace every lot", () => {
-    for n in 0..lot_count {
-      destinations = bag.destinations(LotId(n)) else panic("the lot was added")
-      traced += destinations.sum(to => to.taken - to.returned)
-    }
-  })
-
-  check(traced == lot_count, "the units that were traced")
-  timed("withdraw everything on one receipt, and return it", () => {
-    bag.give_back_all(bag.withdraw("ore", 2 * lot_count, now: 0).id)
-  })
-
-  timed("discard everything", () => bag.discard_expired(lot_count))
-  counts = bag.counts("ore")
-  check(counts.held == 0 and counts.discarded == 2 * lot_count, "the counts at the end")
-
-  var parts = Stock.new()
-  timed("add {lot_count / 10} keys, and withdraw from them all at once", () => {
-    for n in 0..lot_count / 10 { parts.add("part {n}", 2, n, arrived: 0) }
-    needs = parts.keys().map(key => Need { key, quantity: 1 })
-    check(parts.withdraw_all(needs, now: 0).lines.size == needs.size, "a line for each key")
-  })
-
+  use_many_lots_of_one_key()
+  withdraw_from_many_keys()
   correct_every_lot()
   correct_a_busy_lot()
   save_up_gold()

@@ -1,8 +1,9 @@
-// Saves and loads large bags of several shapes, and loads texts that are large in other ways. Each
-// has 10 seconds, where work that grew with the square of the text would take minutes.
+// Saves and loads large bags of several shapes, and loads texts that are large in other ways, each
+// within the harness's time limit.
 
 import json { RawJson }
 import lotbag { Bag, Need }
+import ./harness { check, timed }
 
 const size = 200_000
 
@@ -28,19 +29,6 @@ fn stock_of(shape: Shape) -> Stock {
   }
 
   bag
-}
-
-fn timed<T, E>(what: Str, work: fn() -> T fails E) -> T fails E {
-  start = Clock.monotonic()
-  answer = work()
-  time = Clock.monotonic() - start
-  Console.print("{what}: {time.ms()} ms")
-  if time > 10s { panic("too slow: {what}") }
-  answer
-}
-
-fn check(holds: Bool, what: Str) {
-  if not holds { panic("wrong: {what}") }
 }
 
 fn rule_broken_by(text: Str) -> Int? {
