@@ -370,24 +370,6 @@ test "an arrival only orders the lots, even if it's far ahead or after the expir
   expect items(pantry, receipt.lines) == "ahead:1" and pantry.available("tea", 0) == 0
 }
 
-// If each turn looked at all the keys so far, this would take minutes.
-test "what has expired can be discarded every turn, however many keys have come and gone" {
-  var pantry = Pantry.new()
-  for turn in 0..100_000 {
-    special = pantry.add("special {turn}", 1, "", arrived: turn, expires: turn + 1)
-    expect pantry.discard_expired(turn + 1) == portions([(special, 1)])
-  }
-}
-
-// If each need stepped over the lots that the earlier ones had used up, this would take minutes.
-test "a day's orders for one key can be withdrawn together" {
-  var pantry = Pantry.new()
-  for n in 0..100_000 { pantry.add("phone", 1, "", arrived: n) }
-  orders = List.filled(100_000, Need<Text> { key: "phone", quantity: 1 })
-  lines = pantry.withdraw_all(orders, now: 0).lines
-  expect lines.size == orders.size and lines.all(line => Int(line.lot) == line.need)
-}
-
 test "a refusal names the largest lot, even one that an earlier need passed over" {
   var pantry = Pantry.new()
   pantry.add("yarn", 1, "small", arrived: 1)

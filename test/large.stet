@@ -1,6 +1,6 @@
 // Runs large bags through each call, within the harness's time limit.
 
-import lotbag { Bag, LotId, Need, Order, ReceiptId, Shortage }
+import lotbag { Bag, LotId, Need, Order, Portion, ReceiptId, Shortage }
 import random
 import /demo/cheapest { Ranking, rank, withdraw_cheapest }
 import ./harness { check, timed, timed_turns }
@@ -51,6 +51,25 @@ fn withdraw_from_many_keys() {
     needs = parts.keys().map(key => Need { key, quantity: 1 })
     check(parts.withdraw_all(needs, now: 0).lines.size == needs.size, "a line for each key")
   })
+}
+
+// This would be slow if each turn looked at all the keys so far.
+fn discard_a_new_key_every_turn() {
+  var bag = Stock.new()
+  timed_turns("add a key and discard what has expired, by turns", 100_000, turn => {
+    lot = bag.add("special {turn}", 1, 0, arrived: turn, expires: turn + 1)
+    check(bag.discard_expired(turn + 1) == [Portion { lot, units: 1 }], "what had expired")
+  })
+}
+
+// This would be slow if each need stepped over the lots that the earlier ones had used up.
+fn withdraw_many_orders_together() {
+  var bag = Stock.new()
+  for n in 0..100_000 { bag.add("phone", 1, 0, arrived: n) }
+  orders = List.filled(100_000, Need<Text> { key: "phone", quantity: 1 })
+  receipt = timed("withdraw 100000 needs of one key", () => bag.withdraw_all(orders, now: 0))
+  check(receipt.lines.size == orders.size, "a line for each order")
+  check(receipt.lines.all(line => Int(line.lot) == line.need), "each order's lot")
 }
 
 fn correct_every_lot() {
@@ -181,6 +200,8 @@ fn use_the_cheapest_despite(hindrance: Hindrance) {
 fn main() {
   use_many_lots_of_one_key()
   withdraw_from_many_keys()
+  discard_a_new_key_every_turn()
+  withdraw_many_orders_together()
   correct_every_lot()
   correct_a_busy_lot()
   save_up_gold()
