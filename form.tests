@@ -1,3 +1,5 @@
+import ./tests/editing { edited }
+
 const lot_text = `{"id":0,"key":"ore","data":null,"arrived":1,"expires":9,`
   + `"received":3,"held":2,"withdrawn":1,"discarded":0}`
 
@@ -6,11 +8,6 @@ const receipt_text = `{"id":0,"at":2,"note":"","lines":[` + line_text + `]}`
 const whole_text = `{"version":1,"lots":[` + lot_text + `],"receipts":[` + receipt_text + `]}`
 
 fn read_text(text: [u8]) -> Books<Text, Text?, Int> fails LoadRefusal { read_books(text) }
-
-fn edited(before: Str, after: Str) -> Text {
-  expect whole_text.contains(before)
-  whole_text.replace(before, after)
-}
 
 test "members may come in any order, with any spacing" {
   shuffled = try json.sort_keys(whole_text)
@@ -21,7 +18,7 @@ test "members may come in any order, with any spacing" {
 test "an expiry may be null or left out" {
   expect read_text(whole_text).lots[0].expires == 9
   expect read_text(
-    edited(`"expires":9,`, each(`"expires":null,`, `"expires" : null ,`, ""))
+    edited(whole_text, `"expires":9,`, each(`"expires":null,`, `"expires" : null ,`, ""))
   ).lots[0].expires is none
 }
 
@@ -58,7 +55,7 @@ test "a member that's missing, unknown, repeated or of the wrong type is malform
   member = place.cut(',').0
   name = member.cut(':').0
   in_its_place: Text = each("", `"extra":0,` + member, "{member},{member}", "{name}:true")
-  text = edited(place, place.replace(member, in_its_place))
+  text = edited(whole_text, place, place.replace(member, in_its_place))
     .replace(",,", ",")
     .replace("\{,", "\{")
     .replace(",\}", "\}")
@@ -90,7 +87,7 @@ test "a count has to be an integer that fits in an Int" {
     `"2"`,
     `"9223372036854775807"`,
   )
-  expect read_text(edited(`"held":2`, `"held":` + number)) fails :malformed(
+  expect read_text(edited(whole_text, `"held":2`, `"held":` + number)) fails :malformed(
     `"lots[0].held": must be an integer that fits in an Int`
   )
 }
@@ -98,16 +95,18 @@ test "a count has to be an integer that fits in an Int" {
 test "another version is reported, whatever form the rest has" {
   version = each("2", "0", "-1", "1.5", "99999999999999999999", "1e99999999999999999999")
   expect read_text(`{"shelves":[],"version":` + version + "\}") fails :unknown_version(version)
-  expect read_text(edited(`"version":1`, `"version":` + version)) fails :unknown_version(version)
+  expect read_text(
+    edited(whole_text, `"version":1`, `"version":` + version)
+  ) fails :unknown_version(version)
 }
 
 test "a version that's missing or of the wrong type is malformed" {
   member = each("", `"version":"1",`, `"version":null,`, `"version":1.0,`)
-  expect read_text(edited(`"version":1,`, member)) fails :malformed(_)
+  expect read_text(edited(whole_text, `"version":1,`, member)) fails :malformed(_)
 }
 
 test "a refusal says which key, data or time is of the wrong type" {
-  expect read_text(edited(`"expires":9`, `"expires":"9"`)) fails :malformed(
+  expect read_text(edited(whole_text, `"expires":9`, `"expires":"9"`)) fails :malformed(
     `"lots[0].expires": must be a whole number`
   )
 }

@@ -1,8 +1,8 @@
 // Checks what a loaded bag holds, and what a caller is told of a text that's refused.
 
-import json { Json }
 import lotbag { Bag, Destination, Excess, LoadRefusal, LotId, Portion, ReceiptId }
-import time { Date }
+import time
+import ./editing { edited }
 import ./kitchen { Pantry, kitchen_text }
 
 const most = Int.max_value()
@@ -62,48 +62,6 @@ test "moments keep their microseconds, and notes their every character" {
   expect loaded.available("milk", expiry - 1us) == 1 and loaded.available("milk", expiry) == 0
 }
 
-fn expect_kept<K: Key + Copy + Owned + Json, Data: Owned + Copy + Equal + Json, Time: Plain + Key + Ordered + Json>(
-  key: K,
-  data: Data,
-  arrived: Time,
-  expires: Time?,
-  note: Str = "",
-) {
-  var bag = Bag<K, Data, Time>.new()
-  id = bag.add(key, 1, data, arrived, expires)
-  bag.withdraw(key, 0, arrived, note)
-
-  loaded = Bag<K, Data, Time>.load(bag.save())
-  lot = loaded.lot(id) else panic("the lot was saved")
-  expect lot.key == key and lot.data == data and lot.arrived == arrived and lot.expires == expires
-  expect loaded.all_receipts() == bag.all_receipts()
-}
-
-test "any text and any moment is kept" (
-  key: Text,
-  data: Text?,
-  at: Moment,
-  end: Moment?,
-  note: Text,
-) {
-  expect_kept(key, data, at, end, note)
-}
-
-test "any number is kept" (key: Int?, data: Map<Int, u64>, at: Int, end: Int?) {
-  expect_kept(key, data, at, end)
-}
-
-data Recipe is Json { name: Text, parts: List<Recipe> }
-
-test "any date and any record is kept" (key: (Text, Int), data: Recipe, at: Date, end: Date?) {
-  expect_kept(key, data, at, end)
-}
-
-fn edited(before: Str, after: Str) -> Text {
-  expect kitchen_text.count(before) == 1
-  kitchen_text.replace(before, after)
-}
-
 fn expect_refused(text: Str, refusal: LoadRefusal, rule: Int, message: Str) {
   expect Pantry.load(text) fails refusal
   expect refusal.rule() == rule and "{refusal}" == message
@@ -111,19 +69,23 @@ fn expect_refused(text: Str, refusal: LoadRefusal, rule: Int, message: Str) {
 
 test "a refusal names the lot at fault, and what's wrong with it" {
   expect_refused(
-    edited(`"id":1`, `"id":7`),
+    edited(kitchen_text, `"id":1`, `"id":7`),
     :bad_lot(1, :wrong_id),
     3,
     "lot 1: its id isn't its place in the list",
   )
   expect_refused(
-    edited(`"held":12`, `"held":13`),
+    edited(kitchen_text, `"held":12`, `"held":13`),
     :bad_lot(1, :unbalanced_counts),
     4,
     "lot 1: its held, withdrawn and discarded don't add up to its received",
   )
   expect_refused(
-    edited(`"received":12,"held":12`, `"received":9223372036854775807,"held":9223372036854775807`),
+    edited(
+      kitchen_text,
+      `"received":12,"held":12`,
+      `"received":9223372036854775807,"held":9223372036854775807`,
+    ),
     :bad_lot(2, :too_many_units),
     4,
     "lot 2: the units received of its key would no longer fit in an Int",
@@ -138,42 +100,42 @@ test "a refusal names the lot at fault, and what's wrong with it" {
 
 test "a refusal names the receipt at fault, and what's wrong with it" {
   expect_refused(
-    edited(`"id":0,"at"`, `"id":4,"at"`),
+    edited(kitchen_text, `"id":0,"at"`, `"id":4,"at"`),
     :wrong_receipt_id(0),
     3,
     "receipt 0: its id isn't its place in the list",
   )
   expect_refused(
-    edited(`"lot":0`, `"lot":3`),
+    edited(kitchen_text, `"lot":0`, `"lot":3`),
     :bad_line(0, 2, :unknown_lot),
     5,
     "receipt 0, line 2: there's no such lot",
   )
   expect_refused(
-    edited(`"returned":2`, `"returned":3`),
+    edited(kitchen_text, `"returned":2`, `"returned":3`),
     :bad_line(0, 1, :returned_out_of_range),
     5,
     "receipt 0, line 1: it has returned less than 0, or more than it took",
   )
   expect_refused(
-    edited(`"need":1`, `"need":0`),
+    edited(kitchen_text, `"need":1`, `"need":0`),
     :bad_line(0, 2, :need_of_two_keys),
     6,
     "receipt 0, line 2: its need has lots of two keys",
   )
   expect_refused(
-    edited(`"taken":2,"returned":2`, `"taken":13,"returned":13`),
+    edited(kitchen_text, `"taken":2,"returned":2`, `"taken":13,"returned":13`),
     :bad_line(0, 1, :more_than_received),
     7,
     "receipt 0, line 1: the receipt takes more from the lot than the lot received",
   )
   expect_refused(
-    edited(`"at":3`, `"at":6`),
+    edited(kitchen_text, `"at":3`, `"at":6`),
     :bad_line(0, 0, :expired_lot),
     7,
     "receipt 0, line 0: the lot had expired at the receipt's time",
   )
-  expect Pantry.load(edited(`"at":3`, `"at":5`)).all_receipts()[0].at == 5
+  expect Pantry.load(edited(kitchen_text, `"at":3`, `"at":5`)).all_receipts()[0].at == 5
 }
 
 test "a text of another form or version is refused" {

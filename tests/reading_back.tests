@@ -3,14 +3,11 @@
 import format
 import json { Json, RawJson, Tree }
 import lotbag { Bag, LotId, LotPart, ReceiptId, SaveRefusal }
+import time { Date }
+import ./editing { edited }
 
 fn raw(text: Str) -> RawJson {
   RawJson.read_json(text) else panic("the test's text is JSON")
-}
-
-fn edited(text: Str, before: Str, after: Str) -> Text {
-  expect text.count(before) == 1
-  text.replace(before, after)
 }
 
 type Unread = Bag<Text, RawJson, Int>
@@ -90,17 +87,38 @@ fn is_saved<K: Key + Copy + Owned + Json, Data: Owned + Copy + Equal + Json, Tim
   arrived: Time,
   expires: Time?,
   at: Time,
+  note: Str = "",
 ) -> Bool {
   var bag = Bag<K, Data, Time>.new()
-  bag.add(key, 1, data, arrived, expires)
-  bag.withdraw(key, bag.available(key, at), at)
+  id = bag.add(key, 1, data, arrived, expires)
+  for quantity in [0, bag.available(key, at)] { bag.withdraw(key, quantity, at, note) }
   text = bag.save() catch _ { return false }
 
   loaded = Bag<K, Data, Time>.load(text)
-  lot = loaded.all_lots()[0]
+  lot = loaded.lot(id) else panic("the lot was saved")
   expect lot.key == key and lot.data == data and lot.arrived == arrived and lot.expires == expires
   expect loaded.all_receipts() == bag.all_receipts() and loaded.save() == text
   true
+}
+
+test "any text and any moment is kept" (
+  key: Text,
+  data: Text?,
+  at: Moment,
+  end: Moment?,
+  note: Text,
+) {
+  expect is_saved(key, data, at, end, at, note)
+}
+
+test "any number is kept" (key: Int?, data: Map<Int, u64>, at: Int, end: Int?) {
+  expect is_saved(key, data, at, end, at)
+}
+
+data Recipe is Json { name: Text, parts: List<Recipe> }
+
+test "any date and any record is kept" (key: (Text, Int), data: Recipe, at: Date, end: Date?) {
+  expect is_saved(key, data, at, end, at)
 }
 
 fn is_saved_as_data<Data: Owned + Copy + Equal + Json>(data: Data) -> Bool {
