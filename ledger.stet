@@ -12,9 +12,8 @@ import ./receipt {
 internal type Ledger<K: Key + Copy + Owned, Data: Owned, Time: Plain + Ordered> {
   pub readonly lots: List<Lot<K, Data, Time>>,
   pub readonly receipts: List<Receipt<K, Time>>,
-  pub readonly totals: Map<K, Counts>,    // The counts of each key's lots, added up.
-  lines_by_lot: List<List<LineAddress>>,  // So that tracing a lot doesn't search every receipt.
-  latest_by_lot: List<ReceiptId?>,        // So that correcting a lot doesn't search its lines.
+  pub readonly totals: Map<K, Counts>,  // The counts of each key's lots, added up.
+  usage_by_lot: List<Usage>,
 }
   claim every at, lot in @lots { Int(lot.id) == at }
   claim every at, receipt in @receipts { Int(receipt.id) == at }
@@ -39,17 +38,9 @@ internal type Ledger<K: Key + Copy + Owned, Data: Owned, Time: Plain + Ordered> 
   // A key has totals just when it has a lot.
   claim every key: K { @totals.has(key) == @lots.any(lot => lot.key == key) }
 
-  // The index has every line that took from a lot, and no other.
-  claim @lines_by_lot.size == @lots.size
-  claim every at, lot in @lots {
-    is_trail(@lines_by_lot[at], lot.id, @receipts, @receipts.size, 0)
-  }
-
-  // The other index has each lot's receipt with the latest time.
-  claim @latest_by_lot.size == @lots.size
-  claim every at, latest in @latest_by_lot {
-    is_latest(latest, LotId(at), @receipts, @receipts.size, 0)
-  }
+  // Each lot's usage has every line that took from it and no other, and its latest receipt.
+  claim @usage_by_lot.size == @lots.size
+  claim are_usages(@usage_by_lot, @receipts, @receipts.size, 0)
 
 // This spells out expiry for itself, so that a slip in `Lot.is_expired` would break a proof.
 internal spec fn is_from_usable_lot<K: Owned + Equal, Data: Owned, Time: Plain + Ordered>(
@@ -69,10 +60,16 @@ spec fn are_within_received<K: Owned, Data: Owned, Time: Plain + Ordered>(
   every lot in lots { taken_from(lines, lot.id) <= lot.counts.received }
 }
 
+// Where one lot appears in the receipts, so that neither a trace nor a correction has to search.
+data Usage {
+  lines: List<LineAddress> = [],  // Those that took from it, in the order that they were issued.
+  latest: ReceiptId? = none,      // Of their receipts, the first that has the latest time.
+}
+
 data LineAddress { receipt: ReceiptId, position: Int }
 
 internal fn Ledger.new() -> Ledger<K, Data, Time> {
-  Ledger { lots: [], receipts: [], totals: Map(), lines_by_lot: [], latest_by_lot: [] }
+  Ledger { lots: [], receipts: [], totals: Map(), usage_by_lot: [] }
 }
 
 // Makes a ledger of lots and receipts that already agree, and works out its indexes.
@@ -91,19 +88,15 @@ internal fn Ledger.restore(
     totals.get_or_insert(lot.key, Counts.empty()).include(lot.counts)
   }
 
-  var lines_by_lot = List<List<LineAddress>>.filled(lots.size, [])
-  var latest_by_lot = List<ReceiptId?>.filled(lots.size, none)
+  var usage_by_lot = List.filled(lots.size, Usage {})
   for id in 0..receipts.size {
-    invariant lines_by_lot.size == lots.size
-    invariant every at, trail in lines_by_lot { is_trail(trail, LotId(at), receipts, id, 0) }
-    invariant latest_by_lot.size == lots.size
-    invariant every at, latest in latest_by_lot { is_latest(latest, LotId(at), receipts, id, 0) }
+    invariant usage_by_lot.size == lots.size
+    invariant are_usages(usage_by_lot, receipts, id, 0)
 
-    index_receipt(edit lines_by_lot, receipts, ReceiptId(id))
-    index_time(edit latest_by_lot, receipts, ReceiptId(id))
+    record_usage(edit usage_by_lot, receipts, ReceiptId(id))
   }
 
-  Ledger { lots, receipts, totals, lines_by_lot, latest_by_lot }
+  Ledger { lots, receipts, totals, usage_by_lot }
 }
 
 internal fn Ledger.counts(self, key: K) -> Counts { @totals.get(key) else Counts.empty() }
@@ -121,8 +114,7 @@ internal fn Ledger.add(
   id = LotId(@lots.size)
   @lots.push(Lot.new(id, key, Counts.of(held: units), data, arrived, expires))
   @totals.get_or_insert(key, Counts.empty()).receive(units)
-  @lines_by_lot.push([])
-  @latest_by_lot.push(none)
+  @usage_by_lot.push(Usage {})
   id
 }
 
@@ -152,8 +144,7 @@ internal fn Ledger.withdraw(
   }
 
   @receipts.push(Receipt { id, at: now, note, lines })
-  index_receipt(edit @lines_by_lot, @receipts, id)
-  index_time(edit @latest_by_lot, @receipts, id)
+  record_usage(edit @usage_by_lot, @receipts, id)
   id
 }
 
@@ -177,54 +168,26 @@ fn withdraw_line<K: Key + Copy + Owned, Data: Owned, Time: Plain + Ordered>(
   totals[line.key].withdraw(line.taken)
 }
 
-// Adds a receipt's lines to an index that has those of the receipts before it.
-fn index_receipt<K: Owned, Time: Plain>(
-  edit lines_by_lot: List<List<LineAddress>>,
+// Adds a receipt to the usage of each lot that it took from. The receipts before it are there.
+fn record_usage<K: Owned, Time: Plain + Ordered>(
+  edit usage_by_lot: List<Usage>,
   receipts: [Receipt<K, Time>],
   id: ReceiptId,
 ) {
   proved require 0 <= Int(id) < receipts.size
-  proved require receipts[Int(id)].lines.all(line => 0 <= Int(line.lot) < lines_by_lot.size)
-  proved require every at, trail in lines_by_lot {
-    is_trail(trail, LotId(at), receipts, Int(id), 0)
-  }
-
-  claim lines_by_lot.size == old lines_by_lot.size
-  claim every at, trail in lines_by_lot { is_trail(trail, LotId(at), receipts, Int(id) + 1, 0) }
-
-  for position, line in receipts[Int(id)].lines {
-    invariant every at, trail in lines_by_lot {
-      is_trail(trail, LotId(at), receipts, Int(id), position)
-    }
-
-    lines_by_lot[Int(line.lot)].push(LineAddress { receipt: id, position })
-  }
-}
-
-// Makes a receipt the latest of each lot that it took from, unless an earlier one was as late.
-fn index_time<K: Owned, Time: Plain + Ordered>(
-  edit latest_by_lot: List<ReceiptId?>,
-  receipts: [Receipt<K, Time>],
-  id: ReceiptId,
-) {
-  proved require 0 <= Int(id) < receipts.size
-  proved require receipts[Int(id)].lines.all(line => 0 <= Int(line.lot) < latest_by_lot.size)
-  proved require every at, latest in latest_by_lot {
-    is_latest(latest, LotId(at), receipts, Int(id), 0)
-  }
-
-  claim latest_by_lot.size == old latest_by_lot.size
-  claim every at, latest in latest_by_lot { is_latest(latest, LotId(at), receipts, Int(id) + 1, 0) }
+  proved require receipts[Int(id)].lines.all(line => 0 <= Int(line.lot) < usage_by_lot.size)
+  proved require are_usages(usage_by_lot, receipts, Int(id), 0)
+  claim usage_by_lot.size == old usage_by_lot.size
+  claim are_usages(usage_by_lot, receipts, Int(id) + 1, 0)
 
   receipt = receipts[Int(id)]
   for position, line in receipt.lines {
-    invariant every at, latest in latest_by_lot {
-      is_latest(latest, LotId(at), receipts, Int(id), position)
-    }
+    invariant are_usages(usage_by_lot, receipts, Int(id), position)
 
-    edit latest = latest_by_lot[Int(line.lot)]
-    if latest is some(earlier) and receipts[Int(earlier)].at >= receipt.at { continue }
-    latest = id
+    edit usage = usage_by_lot[Int(line.lot)]
+    usage.lines.push(LineAddress { receipt: id, position })
+    if usage.latest is some(earlier) and receipts[Int(earlier)].at >= receipt.at { continue }
+    usage.latest = id
   }
 }
 
@@ -261,14 +224,14 @@ internal fn Ledger.latest_use(self, id: LotId) -> read Receipt<K, Time>? {
     are_taken_before(@receipts, id, expiry) == (if result is some(latest) { latest.at < expiry })
   }
 
-  @receipts[Int(try @latest_by_lot[Int(id)])]
+  @receipts[Int(try @usage_by_lot[Int(id)].latest)]
 }
 
 internal fn Ledger.destinations(self, id: LotId) -> List<Destination<Time>>? {
   claim (result is none) == (@lots.get(Int(id)) is none)
   claim if result is some(destinations) { destinations == destinations_in(@receipts, id) }
 
-  addresses = try @lines_by_lot.get(Int(id))
+  addresses = (try @usage_by_lot.get(Int(id))).lines
   destinations = addresses.map(address => {
     receipt = @receipts[Int(address.receipt)]
     line = receipt.lines[address.position]

@@ -1,6 +1,19 @@
-// What the ledger's indexes of each lot's lines have to hold, and why that makes a trace complete.
+// What the ledger's record of each lot's usage has to hold, and why that makes a trace complete.
 
 part of ledger
+
+// Each lot's usage is complete and right, up to a receipt's position.
+spec fn are_usages<K: Owned, Time: Plain + Ordered>(
+  usage_by_lot: [Usage],
+  receipts: [Receipt<K, Time>],
+  end: Int,
+  end_position: Int,
+) -> Bool {
+  every at, usage in usage_by_lot {
+    is_trail(usage.lines, LotId(at), receipts, end, end_position)
+      and is_latest(usage.latest, LotId(at), receipts, end, end_position)
+  }
+}
 
 // The addresses are those of the lot's lines, each once and in order, up to a receipt's position.
 spec fn is_trail<K: Owned, Time: Plain>(
