@@ -317,23 +317,8 @@ internal spec fn Ledger.is_after_return(
     }
 }
 
-// One lot has this many more units discarded, and no other count or receipt has changed.
-internal spec fn Ledger.is_after_discard(
-  self,
-  before: Ledger<K, Data, Time>,
-  id: LotId,
-  units: Int,
-) -> Bool {
-  @receipts == before.receipts and @lots.size == before.lots.size and every at, lot in @lots {
-    lot.is_same_delivery(before.lots[at])
-      and lot.counts.withdrawn == before.lots[at].counts.withdrawn
-      and lot.counts.discarded
-        == before.lots[at].counts.discarded + (if lot.id == id { units } else { 0 })
-  }
-}
-
 // Just these portions have been discarded, and no other count or receipt has changed.
-internal spec fn Ledger.is_after_discards(
+internal spec fn Ledger.is_after_discarding(
   self,
   before: Ledger<K, Data, Time>,
   portions: [Portion],

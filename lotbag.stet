@@ -295,7 +295,9 @@ fn Bag.lines(self, id: ReceiptId) -> [Line<K>] {
 pub fn Bag.discard(edit self, id: LotId, quantity: Int) fails Refusal<K> {
   claim succeeds == ((old self).lot(id) is some(lot) and 0 <= quantity <= lot.counts.held)
   claim if fails { identical(self, old self) }
-  claim if succeeds { @ledger.is_after_discard(old @ledger, id, quantity) }
+  claim if succeeds {
+    @ledger.is_after_discarding(old @ledger, [Portion { lot: id, units: quantity }])
+  }
 
   units = Units.of(quantity) else fail :negative_quantity(quantity)
   limit = @lot(id)?.counts.held else fail :unknown_lot(id)
@@ -315,14 +317,14 @@ pub fn Bag.discard_expired(edit self, now: Time) -> ignorable List<Portion> {
   claim @all_lots().all(lot => not lot.is_expired(now) or lot.counts.held == 0)
 
   // The portions are the units that were written off, and nothing else has changed.
-  claim are_portions(result, @all_lots()) and @ledger.is_after_discards(old @ledger, result)
+  claim are_portions(result, @all_lots()) and @ledger.is_after_discarding(old @ledger, result)
 
   proof @shelves.dated.is_ascending_when_valid()
   portions = @key_by_key(expired_portions(@shelves.dated, @ledger.lots, now))
   prove every lot in @all_lots() { units_of(portions, lot.id) == expired_units(lot, now) }
 
   for at, portion in portions {
-    invariant @ledger.is_after_discards(old @ledger, portions[..at])
+    invariant @ledger.is_after_discarding(old @ledger, portions[..at])
 
     prove units_of(portions[..at], portion.lot) + portion.units <= units_of(portions, portion.lot)
     @write_off(portion.lot, portion.units)
@@ -348,7 +350,7 @@ fn Bag.key_by_key(self, portions: [Portion]) -> List<Portion> {
 
 fn Bag.write_off(edit self, id: LotId, units: Units) {
   proved require @ledger.holds(id, units)
-  claim @ledger.is_after_discard(old @ledger, id, units)
+  claim @ledger.is_after_discarding(old @ledger, [Portion { lot: id, units }])
 
   @ledger.discard(id, units)
   @shelves.refile(@ledger.lots[Int(id)])
