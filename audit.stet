@@ -1,6 +1,8 @@
 // Checks the books that were read from a text. Their numbers may be any Ints, so a sum can't be
 // taken until it's known to fit.
 
+part proofs/audit
+
 import ./books {
   Books, SavedLine, SavedLot, SavedReceipt, are_accounted_for, are_sound, are_sound_lines,
   are_sound_lots, are_sound_needs, are_sound_sources, is_balanced, received_under,
@@ -131,8 +133,4 @@ fn check_withdrawn<K, Data, Time>(books: Books<K, Data, Time>) fails LoadRefusal
   for at, lot in books.lots {
     if outstanding[at] != lot.withdrawn { fail :bad_lot(at, :withdrawn_misstated) }
   }
-}
-
-spec fn is_total(total: Int?, exact: Int) -> Bool {
-  if total is some(units) { units == exact } else { exact > Int.max_value() }
 }

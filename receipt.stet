@@ -1,5 +1,7 @@
 // The itemized record of one withdrawal.
 
+part proofs/receipt
+
 import ./lot { LotId, Units }
 
 // Receipts are numbered from 0, in the order that their bag issued them.
@@ -31,36 +33,6 @@ internal fn Line.give_back(edit self, units: Units) {
   @returned += units
 }
 
-// The same line, with this many more units returned.
-internal spec fn Line.is_after_return<K: Owned + Equal>(self, before: Line<K>, units: Int) -> Bool {
-  (@need, @lot, @taken) == (before.need, before.lot, before.taken)
-    and @key == before.key
-    and units >= 0
-    and @returned == before.returned + units
-}
-
-// The units that these lines have taken from a lot, and not returned.
-internal spec fn outstanding_from<K: Owned>(lines: [Line<K>], lot: LotId) -> Int {
-  claim result >= 0
-
-  lines.sum(line => if line.lot == lot { line.taken - line.returned } else { 0 })
-}
-
-// The units that these lines have taken from a lot, even if they've been returned since.
-internal spec fn taken_from<K: Owned>(lines: [Line<K>], lot: LotId) -> Int {
-  lines.sum(line => if line.lot == lot { line.taken } else { 0 })
-}
-
-// Each line took some units, and they go need by need, with one key for each need.
-internal spec fn are_itemized<K: Owned + Equal>(lines: [Line<K>]) -> Bool {
-  every at, line in lines {
-    line.taken > 0 and line.need >= 0 and every earlier in 0..at {
-      lines[earlier].need < line.need
-        or (lines[earlier].need == line.need and lines[earlier].key == line.key)
-    }
-  }
-}
-
 // The lines of a receipt that a return is for.
 internal type Scope<K: Owned> = of_key(K) | of_lot(LotId)
 
@@ -83,50 +55,11 @@ internal fn Scope.returnable<K: Owned + Equal>(self, lines: [Line<K>]) -> Int {
   total
 }
 
-internal spec fn outstanding_in<K: Owned + Equal>(lines: [Line<K>], scope: Scope<K>) -> Int {
-  claim result >= 0
-
-  lines.sum(line => if is_in(line, scope) { line.taken - line.returned } else { 0 })
-}
-
-// This is `covers` again, so that a slip there would break a proof.
-internal spec fn is_in<K: Owned + Equal>(line: Line<K>, scope: Scope<K>) -> Bool {
-  (if scope is :of_key(key) { line.key == key }) and (if scope is :of_lot(lot) { line.lot == lot })
-}
-
-// A return has come off a line only if nothing is left on the later lines that it was for.
-internal spec fn are_returned_last_first<K: Owned + Equal>(
-  before: [Line<K>],
-  after: [Line<K>],
-  scope: Scope<K>,
-) -> Bool {
-  after.size == before.size and every later, line in after {
-    every earlier in 0..later {
-      if is_in(line, scope) and after[earlier].returned != before[earlier].returned {
-        line.returned == line.taken
-      }
-    }
-  }
-}
-
 pub data Receipt<K: Owned, Time: Plain> {
   id: ReceiptId,
   at: Time,
   note: Text,            // The caller's words for where the units went, such as an order's number.
   lines: List<Line<K>>,  // In the order that the units were taken.
-}
-
-// Each receipt that took from the lot did so before this expiry.
-internal spec fn are_taken_before<K: Owned, Time: Plain + Ordered>(
-  receipts: [Receipt<K, Time>],
-  lot: LotId,
-  expires: Time?,
-) -> Bool {
-  every receipt in receipts {
-    every line in receipt.lines {
-      if line.lot == lot and expires is some(expiry) { receipt.at < expiry }
-    }
-  }
 }
 
 // Where some of a lot's units went. It's one line of a receipt, seen from the lot.
@@ -136,33 +69,4 @@ pub data Destination<Time: Plain> {
   note: Text,
   taken: Units,
   returned: Units,
-}
-
-// Where a lot's units went, found by reading every line of every receipt.
-internal spec fn destinations_in<K: Owned, Time: Plain>(
-  receipts: [Receipt<K, Time>],
-  lot: LotId,
-) -> [Destination<Time>] {
-  receipts.flat_map(receipt => destinations_on(receipt, receipt.lines, lot))
-}
-
-internal spec fn destinations_on<K: Owned, Time: Plain>(
-  receipt: Receipt<K, Time>,
-  lines: [Line<K>],
-  lot: LotId,
-) -> List<Destination<Time>> {
-  lines.filter(line => line.lot == lot).map(line => destination_of(receipt, line))
-}
-
-internal spec fn destination_of<K: Owned, Time: Plain>(
-  receipt: Receipt<K, Time>,
-  line: Line<K>,
-) -> Destination<Time> {
-  Destination {
-    receipt: receipt.id,
-    at: receipt.at,
-    note: receipt.note,
-    taken: line.taken,
-    returned: line.returned,
-  }
 }
