@@ -11,7 +11,7 @@ internal fn available_units<K: Key + Copy + Owned, Data: Owned, Time: Plain + Ke
   shelves: Shelves<K, Time>,
   now: Time,
 ) -> Int {
-  proved require shelves.agree_with(ledger.lots, unfiled: [])
+  proved require shelves.agree_with(ledger.lots, pending: [])
   claim result == ledger.lots.sum(lot => if lot.key == key {
     lot.counts.held - expired_units(lot, now)
   } else {

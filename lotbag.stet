@@ -49,7 +49,7 @@ pub type Bag<K: Key + Copy + Owned, Data: Owned = (), Time: Plain + Key + Ordere
   ledger: Ledger<K, Data, Time>,
   shelves: Shelves<K, Time>,
 }
-  claim @shelves.agree_with(@ledger.lots, unfiled: [])
+  claim @shelves.agree_with(@ledger.lots, pending: [])
 
 pub fn Bag.new() -> Bag<K, Data, Time> { Bag { ledger: Ledger.new(), shelves: Shelves.new() } }
 
@@ -81,8 +81,8 @@ pub fn Bag.add(
   if units > Int.max_value() - @counts(key).received { fail :too_many_units(key) }
 
   id = @ledger.add(key, units, data, arrived, expires)
-  @shelves.refile(@ledger.lots[Int(id)])
-  prove @shelves.list_dated(@ledger.lots)  // The shelves' agreement is slow to prove in one piece.
+  @shelves.reshelve(@ledger.lots[Int(id)])
+  prove @shelves.have_dated(@ledger.lots)  // The shelves' agreement is slow to prove in one piece.
   id
 }
 
@@ -160,9 +160,9 @@ pub fn Bag.withdraw_all(
   id = @ledger.withdraw(@preview(needs, now), now, note)
   receipt = @ledger.receipts[Int(id)]
   for position, line in receipt.lines {
-    invariant @shelves.agree_with(@ledger.lots, unfiled: receipt.lines[position..])
+    invariant @shelves.agree_with(@ledger.lots, pending: receipt.lines[position..])
 
-    @shelves.refile(@ledger.lots[Int(line.lot)])
+    @shelves.reshelve(@ledger.lots[Int(line.lot)])
   }
 
   receipt
@@ -283,7 +283,7 @@ fn Bag.give_back_line(edit self, id: ReceiptId, position: Int, units: Units) -> 
 
   lot = @lines(id)[position].lot
   @ledger.give_back(id, position, units)
-  @shelves.refile(@ledger.lots[Int(lot)])
+  @shelves.reshelve(@ledger.lots[Int(lot)])
   Portion { lot, units }
 }
 
@@ -355,7 +355,7 @@ fn Bag.write_off(edit self, id: LotId, units: Units) {
   claim @ledger.is_after_discarding(old @ledger, [Portion { lot: id, units }])
 
   @ledger.discard(id, units)
-  @shelves.refile(@ledger.lots[Int(id)])
+  @shelves.reshelve(@ledger.lots[Int(id)])
 }
 
 // Gives a lot a new expiry, or none if it keeps forever, and returns the one that it had. The new
@@ -377,10 +377,10 @@ pub fn Bag.correct_expiry(edit self, id: LotId, expires: Time?) -> ignorable Tim
   }
 
   previous = @ledger.lots[Int(id)].expires
-  @shelves.unfile(@ledger.lots[Int(id)])
+  @shelves.unshelve(@ledger.lots[Int(id)])
   @ledger.set_expiry(id, expires)
-  @shelves.refile(@ledger.lots[Int(id)])
-  prove @shelves.list_dated(@ledger.lots)  // The shelves' agreement is slow to prove in one piece.
+  @shelves.reshelve(@ledger.lots[Int(id)])
+  prove @shelves.have_dated(@ledger.lots)  // The shelves' agreement is slow to prove in one piece.
   previous
 }
 
@@ -389,9 +389,9 @@ pub fn Bag.lot(self, id: LotId) -> read Lot<K, Data, Time>? { @ledger.lots.get(I
 // The lots under a key that hold units, even expired ones, in the order that they'd be used.
 pub fn Bag.lots(self, key: K, order: Order = :oldest) -> List<read Lot<K, Data, Time>> {
   from self
-  claim result.all(lot => @lot(lot.id) is some(filed) and identical(lot, filed))
+  claim result.all(lot => @lot(lot.id) is some(stored) and identical(lot, stored))
   claim every lot in @all_lots() {
-    result.any(listed => listed.id == lot.id) == (lot.key == key and lot.counts.held > 0)
+    result.any(each => each.id == lot.id) == (lot.key == key and lot.counts.held > 0)
   }
 
   claim every at, lot in result {
@@ -402,7 +402,7 @@ pub fn Bag.lots(self, key: K, order: Order = :oldest) -> List<read Lot<K, Data, 
   queue = @shelves.queue(key, order) else return lots
   for entry in queue.iter() {
     invariant @shelves.are_queued(_rest.entries(), key, order)
-    invariant lots.all(lot => @lot(lot.id) is some(filed) and identical(lot, filed))
+    invariant lots.all(lot => @lot(lot.id) is some(stored) and identical(lot, stored))
     invariant lots.all(lot => lot.key == key and lot.counts.held > 0)
     invariant lots.all(lot => _rest.entries().all(later => rank(lot, order) < later.key))
     invariant every at, lot in lots {
@@ -411,7 +411,7 @@ pub fn Bag.lots(self, key: K, order: Order = :oldest) -> List<read Lot<K, Data, 
 
     invariant every lot in @all_lots() {
       if lot.key == key and lot.counts.held > 0 {
-        lots.any(listed => listed.id == lot.id) or is_among(lot, _rest.entries(), order)
+        lots.any(each => each.id == lot.id) or is_among(lot, _rest.entries(), order)
       }
     }
 
@@ -491,9 +491,9 @@ fn Bag.restore(take books: Books<K, Data, Time>) -> Bag<K, Data, Time> fails Loa
   ledger = Ledger.restore(lots, receipts)
   var shelves = Shelves<K, Time>.new()
   for at, lot in ledger.lots {
-    invariant shelves.agree_with(ledger.lots[..at], unfiled: [])
+    invariant shelves.agree_with(ledger.lots[..at], pending: [])
 
-    shelves.refile(lot)
+    shelves.reshelve(lot)
   }
 
   Bag { ledger, shelves }

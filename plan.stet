@@ -38,7 +38,7 @@ internal fn plan<K: Key + Copy + Owned, Data: Owned, Time: Plain + Key + Ordered
   shelves: Shelves<K, Time>,
   now: Time,
 ) -> List<Line<K>> fails Refusal<K> {
-  proved require shelves.agree_with(ledger.lots, unfiled: [])
+  proved require shelves.agree_with(ledger.lots, pending: [])
 
   if first_shortage(needs, ledger, shelves, now) is some(shortage) {
     earlier = refusal_before_shortage(needs[..=shortage.need], ledger.lots, shelves, now)
@@ -56,7 +56,7 @@ fn first_shortage<K: Key + Copy + Owned, Data: Owned, Time: Plain + Key + Ordere
   shelves: Shelves<K, Time>,
   now: Time,
 ) -> Shortage<K>? {
-  proved require shelves.agree_with(ledger.lots, unfiled: [])
+  proved require shelves.agree_with(ledger.lots, pending: [])
   claim if result is some(shortage) { is_shortage(shortage, needs, ledger.lots, now) }
 
   if needs.all(need => need.restricts_lots()) { return none }

@@ -1,4 +1,4 @@
-// The index of each key's lots. It lists only those that hold units, so that a withdrawal's cost
+// The index of each key's lots. Only those that hold units are shelved, so that a withdrawal's cost
 // doesn't grow with the bag's history.
 
 part proofs/shelf
@@ -89,28 +89,29 @@ internal fn Shelves.queue_from(
   if start is some(first) { all.at_least(first) } else { all }
 }
 
-// Lists a lot if it holds units, and otherwise drops it. This has to follow each change to a lot.
-internal fn Shelves.refile<K: Key + Copy + Owned, Time: Plain + Key + Ordered, Data: Owned>(
+// Shelves a lot if it holds units, and otherwise takes it off. This has to follow each change to
+// it.
+internal fn Shelves.reshelve<K: Key + Copy + Owned, Time: Plain + Key + Ordered, Data: Owned>(
   edit self,
   lot: Lot<K, Data, Time>,
 ) {
-  @set_filed(lot, lot.counts.held > 0)
+  @set_shelved(lot, lot.counts.held > 0)
 }
 
-// Drops a lot, whatever it holds. This has to come before a change to the lot's rank.
-internal fn Shelves.unfile<K: Key + Copy + Owned, Time: Plain + Key + Ordered, Data: Owned>(
+// Takes a lot off, whatever it holds. This has to come before a change to the lot's rank.
+internal fn Shelves.unshelve<K: Key + Copy + Owned, Time: Plain + Key + Ordered, Data: Owned>(
   edit self,
   lot: Lot<K, Data, Time>,
 ) {
-  @set_filed(lot, false)
+  @set_shelved(lot, false)
 }
 
-fn Shelves.set_filed<K: Key + Copy + Owned, Time: Plain + Key + Ordered, Data: Owned>(
+fn Shelves.set_shelved<K: Key + Copy + Owned, Time: Plain + Key + Ordered, Data: Owned>(
   edit self,
   lot: Lot<K, Data, Time>,
-  is_listed: Bool,
+  is_shelved: Bool,
 ) {
-  claim every order: Order { @has(lot.key, order, rank(lot, order)) == is_listed }
+  claim every order: Order { @has(lot.key, order, rank(lot, order)) == is_shelved }
 
   claim every key: K {
     every order: Order {
@@ -124,28 +125,28 @@ fn Shelves.set_filed<K: Key + Copy + Owned, Time: Plain + Key + Ordered, Data: O
   claim every at: Rank<Time> {
     @dated.has(at)
       == if at == rank(lot, :earliest_expiry) and lot.expires is not none {
-        is_listed
+        is_shelved
       } else {
         (old self).dated.has(at)
       }
   }
 
   edit shelf = @by_key.get_or_insert(lot.key, Shelf.new())
-  set_listed(edit shelf.by_arrival, rank(lot, :oldest), is_listed)
-  set_listed(edit shelf.by_expiry, rank(lot, :earliest_expiry), is_listed)
+  set_queued(edit shelf.by_arrival, rank(lot, :oldest), is_shelved)
+  set_queued(edit shelf.by_expiry, rank(lot, :earliest_expiry), is_shelved)
   if lot.expires is not none {
-    set_listed(edit @dated, rank(lot, :earliest_expiry), is_listed)
+    set_queued(edit @dated, rank(lot, :earliest_expiry), is_shelved)
   }
 }
 
-fn set_listed<Time: Plain + Key + Ordered>(
+fn set_queued<Time: Plain + Key + Ordered>(
   edit queue: Queue<Time>,
   at: Rank<Time>,
-  is_listed: Bool,
+  is_queued: Bool,
 ) {
   proved require queue.is_valid()
-  claim queue.is_valid() and queue.has(at) == is_listed
+  claim queue.is_valid() and queue.has(at) == is_queued
   claim every other: Rank<Time> { other == at or queue.has(other) == (old queue).has(other) }
 
-  _ = if is_listed { queue.put(at, ()) } else { queue.remove(at) }
+  _ = if is_queued { queue.put(at, ()) } else { queue.remove(at) }
 }

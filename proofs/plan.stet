@@ -26,8 +26,8 @@ spec fn are_indexed<K: Key + Copy + Owned, Data: Owned, Time: Plain + Key + Orde
   shelves: Shelves<K, Time>,
 ) -> Bool {
   (every at, lot in lots { Int(lot.id) == at })
-    and shelves.list_only(lots)
-    and shelves.list_all(lots)
+    and shelves.have_only(lots)
+    and shelves.have_all(lots)
 }
 
 spec fn is_covered<K: Owned, Data: Owned, Time: Plain + Ordered>(

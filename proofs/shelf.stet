@@ -34,13 +34,13 @@ internal spec fn Shelves.has(self, key: K, order: Order, at: Rank<Time>) -> Bool
 internal spec fn Shelves.agree_with<K: Key + Copy + Owned, Time: Plain + Key + Ordered, Data: Owned>(
   self,
   lots: [Lot<K, Data, Time>],
-  unfiled: [Line<K>],
+  pending: [Line<K>],
 ) -> Bool {
-  @list_only(lots) and @list_all(lots) and @list_no_empty(lots, unfiled) and @list_dated(lots)
+  @have_only(lots) and @have_all(lots) and @have_no_empty(lots, pending) and @have_dated(lots)
 }
 
-// Whatever is listed is a lot, under its own key and at its own rank.
-internal spec fn Shelves.list_only<K: Key + Copy + Owned, Time: Plain + Key + Ordered, Data: Owned>(
+// Whatever is shelved is a lot, under its own key and at its own rank.
+internal spec fn Shelves.have_only<K: Key + Copy + Owned, Time: Plain + Key + Ordered, Data: Owned>(
   self,
   lots: [Lot<K, Data, Time>],
 ) -> Bool {
@@ -57,8 +57,8 @@ internal spec fn Shelves.list_only<K: Key + Copy + Owned, Time: Plain + Key + Or
   }
 }
 
-// Each lot that holds units is listed.
-internal spec fn Shelves.list_all<K: Key + Copy + Owned, Time: Plain + Key + Ordered, Data: Owned>(
+// Each lot that holds units is shelved.
+internal spec fn Shelves.have_all<K: Key + Copy + Owned, Time: Plain + Key + Ordered, Data: Owned>(
   self,
   lots: [Lot<K, Data, Time>],
 ) -> Bool {
@@ -69,16 +69,16 @@ internal spec fn Shelves.list_all<K: Key + Copy + Owned, Time: Plain + Key + Ord
   }
 }
 
-// No lot that's empty is listed, unless it's one of those that are still to be refiled.
-spec fn Shelves.list_no_empty<K: Key + Copy + Owned, Time: Plain + Key + Ordered, Data: Owned>(
+// No lot that's empty is shelved, unless it's on a pending line, and so is still to be reshelved.
+spec fn Shelves.have_no_empty<K: Key + Copy + Owned, Time: Plain + Key + Ordered, Data: Owned>(
   self,
   lots: [Lot<K, Data, Time>],
-  unfiled: [Line<K>],
+  pending: [Line<K>],
 ) -> Bool {
   every lot in lots {
     every order: Order {
       if lot.counts.held == 0 and @has(lot.key, order, rank(lot, order)) {
-        unfiled.any(line => line.lot == lot.id)
+        pending.any(line => line.lot == lot.id)
       }
     }
   }
@@ -92,7 +92,7 @@ internal spec fn is_before_start<Time: Plain + Ordered>(
 }
 
 // The dated lots are just those on the keys' shelves that have an expiry.
-internal spec fn Shelves.list_dated<K: Key + Copy + Owned, Time: Plain + Key + Ordered, Data: Owned>(
+internal spec fn Shelves.have_dated<K: Key + Copy + Owned, Time: Plain + Key + Ordered, Data: Owned>(
   self,
   lots: [Lot<K, Data, Time>],
 ) -> Bool {
