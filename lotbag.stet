@@ -1,4 +1,5 @@
-// A keyed bag of whole quantities that remembers which lot each unit came from.
+// A keyed bag of whole quantities that remembers which lot each unit came from. This file has
+// the public calls, and then their private helpers.
 
 pub module
 
@@ -223,76 +224,6 @@ pub fn Bag.give_back_all(edit self, id: ReceiptId) -> ignorable List<Portion> fa
   portions
 }
 
-fn Bag.give_back_within(edit self, id: ReceiptId, scope: Scope<K>, quantity: Int) -> List<Portion>
-    fails Refusal<K> {
-  claim succeeds
-    == ((old self).receipt(id) is not none and 0 <= quantity <= (old self).returnable(id, scope))
-  claim if fails { identical(self, old self) }
-  claim if succeeds { @has_returned(old self, id, scope, quantity) }
-  claim if succeeds { @has_gained(old self, result) }
-
-  var left = Units.of(quantity) else fail :negative_quantity(quantity)
-  receipt = @receipt(id) else fail :unknown_receipt(id)
-  proof @ledger.returnable_fits(id, scope)
-  limit = scope.returnable(receipt.lines)
-  if quantity > limit { fail :exceeds_receipt(Excess { quantity, limit }) }
-
-  var portions = List<Portion>()
-  for position in reverse 0..receipt.lines.size {
-    invariant @ledger.is_after_return(old @ledger, id)
-    invariant every at, line in @lines(id) {
-      is_in(line, scope) or line == (old self).lines(id)[at]
-    }
-
-    invariant @lines(id)[..position] == (old self).lines(id)[..position]
-    invariant outstanding_in(@lines(id), scope) == limit - quantity + left
-    invariant left <= outstanding_in((old self).lines(id)[..position], scope)
-    invariant @has_gained(old self, portions)
-    invariant are_returned_last_first((old self).lines(id), @lines(id), scope)
-    invariant if left > 0 {
-      every at in position..@lines(id).size {
-        if is_in(@lines(id)[at], scope) { @lines(id)[at].returned == @lines(id)[at].taken }
-      }
-    }
-
-    line = @lines(id)[position]
-    units = if scope.covers(line) { min(left, line.outstanding()) } else { 0 }
-    if units == 0 { continue }
-    portions.push(@give_back_line(id, position, units))
-    prove is_in(@lines(id)[position], scope)
-    left -= units
-  }
-
-  // Without these steps, the claims above only pass by a long search.
-  prove left == 0
-  prove (old self).returnable(id, scope) == limit and @returnable(id, scope) == limit - quantity
-  portions
-}
-
-fn Bag.give_back_line(edit self, id: ReceiptId, position: Int, units: Units) -> Portion {
-  proved require @ledger.has_outstanding(id, position, units)
-  claim @ledger.is_after_return(old @ledger, id)
-  claim @lines(id)[position].is_after_return((old self).lines(id)[position], units)
-  claim @lines(id) == (old self).lines(id).with_item_at(position, @lines(id)[position])
-  claim if units > 0 { @has_gained(old self, [result]) }
-  claim every scope: Scope<K> {
-    outstanding_in(@lines(id), scope)
-      == outstanding_in((old self).lines(id), scope)
-        - (if is_in(@lines(id)[position], scope) { units } else { 0 })
-  }
-
-  lot = @lines(id)[position].lot
-  @ledger.give_back(id, position, units)
-  @shelves.reshelve(@ledger.lots[Int(lot)])
-  Portion { lot, units }
-}
-
-fn Bag.lines(self, id: ReceiptId) -> [Line<K>] {
-  proved require @receipt(id) is not none
-
-  @ledger.receipts[Int(id)].lines
-}
-
 // Writes off units that a lot holds, whether or not it has expired. This can't be undone.
 pub fn Bag.discard(edit self, id: LotId, quantity: Int) fails Refusal<K> {
   claim succeeds == ((old self).lot(id) is some(lot) and 0 <= quantity <= lot.counts.held)
@@ -333,29 +264,6 @@ pub fn Bag.discard_expired(edit self, now: Time) -> ignorable List<Portion> {
   }
 
   portions
-}
-
-// Puts the portions in the order of `keys()`. Those of one key stay in the order that they had.
-fn Bag.key_by_key(self, portions: [Portion]) -> List<Portion> {
-  proved require are_portions(portions, @all_lots())
-  claim are_portions(result, @all_lots())
-  claim every lot in @all_lots() { units_of(result, lot.id) == units_of(portions, lot.id) }
-
-  var placed = portions.map(portion => {
-    key = @ledger.lots[Int(portion.lot)].key
-    (@ledger.totals.position(key) else panic("a lot's key has totals"), portion)
-  })
-
-  placed.sort_by_int(((position, _)) => position)
-  placed.map(((_, portion)) => portion)
-}
-
-fn Bag.write_off(edit self, id: LotId, units: Units) {
-  proved require @ledger.holds(id, units)
-  claim @ledger.is_after_discarding(old @ledger, [Portion { lot: id, units }])
-
-  @ledger.discard(id, units)
-  @shelves.reshelve(@ledger.lots[Int(id)])
 }
 
 // Gives a lot a new expiry, or none if it keeps forever, and returns the one that it had. The new
@@ -476,6 +384,100 @@ pub fn Bag.load<K: Key + Copy + Owned + Json, Data: Owned + Json, Time: Plain + 
   text: [u8],
 ) -> Bag<K, Data, Time> fails LoadRefusal {
   Bag.restore(read_books<K, Data, Time>(text))
+}
+
+// Returns units from the lines of a receipt that are in scope, the last of them first.
+fn Bag.give_back_within(edit self, id: ReceiptId, scope: Scope<K>, quantity: Int) -> List<Portion>
+    fails Refusal<K> {
+  claim succeeds
+    == ((old self).receipt(id) is not none and 0 <= quantity <= (old self).returnable(id, scope))
+  claim if fails { identical(self, old self) }
+  claim if succeeds { @has_returned(old self, id, scope, quantity) }
+  claim if succeeds { @has_gained(old self, result) }
+
+  var left = Units.of(quantity) else fail :negative_quantity(quantity)
+  receipt = @receipt(id) else fail :unknown_receipt(id)
+  proof @ledger.returnable_fits(id, scope)
+  limit = scope.returnable(receipt.lines)
+  if quantity > limit { fail :exceeds_receipt(Excess { quantity, limit }) }
+
+  var portions = List<Portion>()
+  for position in reverse 0..receipt.lines.size {
+    invariant @ledger.is_after_return(old @ledger, id)
+    invariant every at, line in @lines(id) {
+      is_in(line, scope) or line == (old self).lines(id)[at]
+    }
+
+    invariant @lines(id)[..position] == (old self).lines(id)[..position]
+    invariant outstanding_in(@lines(id), scope) == limit - quantity + left
+    invariant left <= outstanding_in((old self).lines(id)[..position], scope)
+    invariant @has_gained(old self, portions)
+    invariant are_returned_last_first((old self).lines(id), @lines(id), scope)
+    invariant if left > 0 {
+      every at in position..@lines(id).size {
+        if is_in(@lines(id)[at], scope) { @lines(id)[at].returned == @lines(id)[at].taken }
+      }
+    }
+
+    line = @lines(id)[position]
+    units = if scope.covers(line) { min(left, line.outstanding()) } else { 0 }
+    if units == 0 { continue }
+    portions.push(@give_back_line(id, position, units))
+    prove is_in(@lines(id)[position], scope)
+    left -= units
+  }
+
+  // Without these steps, the claims above only pass by a long search.
+  prove left == 0
+  prove (old self).returnable(id, scope) == limit and @returnable(id, scope) == limit - quantity
+  portions
+}
+
+fn Bag.give_back_line(edit self, id: ReceiptId, position: Int, units: Units) -> Portion {
+  proved require @ledger.has_outstanding(id, position, units)
+  claim @ledger.is_after_return(old @ledger, id)
+  claim @lines(id)[position].is_after_return((old self).lines(id)[position], units)
+  claim @lines(id) == (old self).lines(id).with_item_at(position, @lines(id)[position])
+  claim if units > 0 { @has_gained(old self, [result]) }
+  claim every scope: Scope<K> {
+    outstanding_in(@lines(id), scope)
+      == outstanding_in((old self).lines(id), scope)
+        - (if is_in(@lines(id)[position], scope) { units } else { 0 })
+  }
+
+  lot = @lines(id)[position].lot
+  @ledger.give_back(id, position, units)
+  @shelves.reshelve(@ledger.lots[Int(lot)])
+  Portion { lot, units }
+}
+
+fn Bag.lines(self, id: ReceiptId) -> [Line<K>] {
+  proved require @receipt(id) is not none
+
+  @ledger.receipts[Int(id)].lines
+}
+
+// Puts the portions in the order of `keys()`. Those of one key stay in the order that they had.
+fn Bag.key_by_key(self, portions: [Portion]) -> List<Portion> {
+  proved require are_portions(portions, @all_lots())
+  claim are_portions(result, @all_lots())
+  claim every lot in @all_lots() { units_of(result, lot.id) == units_of(portions, lot.id) }
+
+  var placed = portions.map(portion => {
+    key = @ledger.lots[Int(portion.lot)].key
+    (@ledger.totals.position(key) else panic("a lot's key has totals"), portion)
+  })
+
+  placed.sort_by_int(((position, _)) => position)
+  placed.map(((_, portion)) => portion)
+}
+
+fn Bag.write_off(edit self, id: LotId, units: Units) {
+  proved require @ledger.holds(id, units)
+  claim @ledger.is_after_discarding(old @ledger, [Portion { lot: id, units }])
+
+  @ledger.discard(id, units)
+  @shelves.reshelve(@ledger.lots[Int(id)])
 }
 
 fn Bag.restore(take books: Books<K, Data, Time>) -> Bag<K, Data, Time> fails LoadRefusal {
