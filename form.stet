@@ -7,7 +7,7 @@ import ./load_refusal { LoadRefusal }
 import ./lot { LotId }
 import ./receipt { ReceiptId }
 import ./save_refusal { SaveRefusal }
-import ./strict { decode_strict }
+import ./strict { decode_excusing_unread }
 
 const current_version = 1
 const no_expiry = "null"
@@ -92,7 +92,7 @@ fn write_json(edit out: Encoder, name: Str, value: Str) {
 fn json_of<T: Json + Owned + Equal>(value: T) -> Text? {
   {
     written = json.encode_deep(value)
-    if decode_strict<T>(written) == value { written } else { none }
+    if decode_excusing_unread<T>(written) == value { written } else { none }
   } catch _ {
     none
   }
@@ -102,7 +102,7 @@ fn json_of<T: Json + Owned + Equal>(value: T) -> Text? {
 fn json_of_data<T: Json + Owned>(value: T) -> Text? {
   {
     written = json.encode_deep(value)
-    if json.encode_deep(decode_strict<T>(written)) == written { written } else { none }
+    if json.encode_deep(decode_excusing_unread<T>(written)) == written { written } else { none }
   } catch _ {
     none
   }
@@ -162,7 +162,7 @@ fn read_form(text: [u8]) -> Form fails LoadRefusal {
       fail LoadRefusal.unknown_version(version.source)
     }
 
-    decode_strict<Form>(text)
+    decode_excusing_unread<Form>(text)
   } catch json.Error(error) {
     fail :malformed(error.public_message())
   }
@@ -207,7 +207,7 @@ fn read_receipt<Time: Json + Owned>(at: Int, receipt: ReceiptForm) -> SavedRecei
 // The last three parameters say where the value is, for a refusal.
 fn read_value<T: Json + Owned>(written: RawJson, list: Str, at: Int, name: Str) -> T
     fails LoadRefusal {
-  decode_strict<T>(written.text()) catch error {
+  decode_excusing_unread<T>(written.text()) catch error {
     fail :malformed("\"{list}[{at}].{name}\": {error.public_message()}")
   }
 }

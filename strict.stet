@@ -1,9 +1,14 @@
-// Reads JSON as `json.decode_strict` does, except that what's kept unread, in a RawJson or an
-// Unknown, may be any JSON at all.
+// Reads JSON strictly, apart from what's kept unread.
 
 import json { Json }
 
-internal fn decode_strict<T: Json + Owned>(text: [u8]) -> T fails json.Error {
+// Like `json.decode_strict`, but more lenient: what's kept unread, in a RawJson or an Unknown, may
+// be any JSON at all.
+//
+// This relies on `json.decode_strict` reporting T's own errors before those of the whole text. That
+// order isn't documented. If a later Stet changed it, a fault in what's read could be excused, so
+// strict.tests pins it. Keep those tests, and don't loosen them if an upgrade makes them fail.
+internal fn decode_excusing_unread<T: Json + Owned>(text: [u8]) -> T fails json.Error {
   json.decode_strict<T>(text) catch error {
     // Once all of T has been read by its rules, the whole text is checked for repeated names, depth
     // and size. Only those errors have no offset.
