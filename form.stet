@@ -30,12 +30,16 @@ fn write_lot<K: Json + Owned + Equal, Data: Json + Owned, Time: Json + Owned + E
   lot: SavedLot<K, read Data, Time>,
 ) fails SaveRefusal {
   id = LotId(lot.id)
+  key = json_read_back_equal(lot.key) else fail :unreadable_lot(id, :key)
+  data = json_read_back_alike<Data>(lot.data) else fail :unreadable_lot(id, :data)
+  arrived = json_read_back_equal(lot.arrived) else fail :unreadable_lot(id, :arrival)
+
   write_int(edit out, "id", lot.id)
-  write_json(edit out, "key", json_of(lot.key) else fail :unreadable_lot(id, :key))
-  write_json(edit out, "data", json_of_data<Data>(lot.data) else fail :unreadable_lot(id, :data))
-  write_json(edit out, "arrived", json_of(lot.arrived) else fail :unreadable_lot(id, :arrival))
+  write_json(edit out, "key", key)
+  write_json(edit out, "data", data)
+  write_json(edit out, "arrived", arrived)
   if lot.expires is some(expiry) {
-    written = json_of(expiry) else fail :unreadable_lot(id, :expiry)
+    written = json_read_back_equal(expiry) else fail :unreadable_lot(id, :expiry)
     if written == no_expiry { fail :unreadable_lot(id, :expiry) }
     write_json(edit out, "expires", written)
   }
@@ -50,7 +54,7 @@ fn write_receipt<Time: Json + Owned + Equal>(edit out: Encoder, receipt: SavedRe
     fails SaveRefusal {
   id = ReceiptId(receipt.id)
   write_int(edit out, "id", receipt.id)
-  write_json(edit out, "at", json_of(receipt.at) else fail :unreadable_receipt(id))
+  write_json(edit out, "at", json_read_back_equal(receipt.at) else fail :unreadable_receipt(id))
   write_json(edit out, "note", json.encode(receipt.note))
   write_list(edit out, "lines", receipt.lines, (list, line) => {
     write_int(edit list, "need", line.need)
@@ -89,20 +93,21 @@ fn write_json(edit out: Encoder, name: Str, value: Str) {
 }
 
 // A key's or a time's JSON, or none if that wouldn't load as an equal value.
-fn json_of<T: Json + Owned + Equal>(value: T) -> Text? {
-  {
-    written = json.encode_deep(value)
-    if decode_excusing_unread<T>(written) == value { written } else { none }
-  } catch _ {
-    none
-  }
+fn json_read_back_equal<T: Json + Owned + Equal>(value: T) -> Text? {
+  json_read_back(value, (loaded, _) => loaded == value)
 }
 
 // The same for a lot's data. That may have no `==`, so it's compared by its JSON.
-fn json_of_data<T: Json + Owned>(value: T) -> Text? {
+fn json_read_back_alike<T: Json + Owned>(value: T) -> Text? {
+  json_read_back(value, (loaded, written) => json.encode_deep(loaded) == written)
+}
+
+// Writes a value as JSON, and reads that back as loading would. Returns the JSON, or none if either
+// step fails or what's read isn't the same.
+fn json_read_back<T: Json + Owned, E>(value: T, is_same: fn(T, Str) -> Bool fails E) -> Text? {
   {
     written = json.encode_deep(value)
-    if json.encode_deep(decode_excusing_unread<T>(written)) == written { written } else { none }
+    if is_same(decode_excusing_unread<T>(written), written) { written } else { none }
   } catch _ {
     none
   }
