@@ -1,8 +1,14 @@
 # lotbag
 A keyed bag of whole quantities that remembers which lot each unit came from. Use it for ingredients, spare parts or a game's resources, where things are counted by kind but each delivery has its own date and details.
 
-Add it to your program with `stet add PATH/TO/THIS/FOLDER local/lotbag`.
-
+## A first program
+Make a program and add the package to it. PATH/TO/LOTBAG is the folder that this file is in.
+```sh
+stet new pantry tool empty
+cd pantry
+stet add PATH/TO/LOTBAG local/lotbag
+```
+Put this in src/main.stet.
 ```stet
 import local/lotbag { Bag, Need }
 
@@ -23,15 +29,23 @@ fn main() {
   pantry.give_back(receipt.id, "eggs", 3)  // 2 go back to Hill Farm's lot, and 1 to Brook Farm's.
 
   for to in pantry.destinations(brook) else panic("the lot was just added") {
-    // cake: 6 taken, 1 returned
     Console.print("{to.note}: {to.taken} taken, {to.returned} returned")
   }
 
-  // 12 eggs, since Brook Farm's has expired
+  // Brook Farm's egg isn't counted, since it has expired by day 6.
   Console.print("{pantry.available("eggs", now: 6)} eggs")
 }
 ```
-demo/main.stet is a longer program, with dates, a preference, a refusal and a recall.
+Then run it.
+```sh
+stet run
+```
+It prints these lines.
+```text
+cake: 6 taken, 1 returned
+12 eggs
+```
+For a longer program, with dates, a preference, a refusal and a recall, run `stet run demo/main.stet` in the package's folder.
 
 ## The bag
 A `Bag<K, Data, Time>` has keys of type K, and keeps a Data of any type with each lot. It has no clock, so you pass it the time, as a `Moment`, a `time.Date`, a turn's number or anything else that's plain and ordered. `Bag<K>` has no data, and uses Moments. **A lot is expired from the very time of its expiry,** so one that's good through the 10th expires on the 11th.
@@ -128,6 +142,8 @@ The bag doesn't know why you discard. Returned units are held again even in a lo
 4. After **every** return, of any kind, call `discard_recalled` again before anything is withdrawn.
 
 ```stet
+import local/lotbag { Bag, LotId }
+
 type Pantry = Bag<Text, Text, Int>
 
 // Call this when you recall a lot, and again after every return.
