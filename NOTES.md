@@ -27,12 +27,12 @@ There are none.
 ### Returning, discarding and correcting
 - A returned unit has its lot's arrival. So older units that are returned by their key alone may join a newer lot, and be handed out after their real expiry.
 - A return to an expired lot is accepted. Those units can then only be discarded, unless the lot is given a later expiry.
-- A discard can't be undone.
+- A discard can't be undone, even by giving its lot a later expiry.
 - `keys()` goes in the order of each key's first lot. `discard_expired` reports its portions in that order, and each key's by expiry.
 - If several receipts with the latest time stand in the way of a correction, the refusal names the first that was issued.
 
 ### Saving and loading
-The rules of loading are those numbered in README.md's table of refused texts.
+The rules of loading are those numbered in README.md, under "The saved form".
 - Data loses what its own JSON leaves out, and is saved all the same: a `RawJson` loses its spacing, and a skipped field gets its default. Data needn't have `==`, so the bag can't see the loss.
 - A `Tree` counts as JSON that's read, so a name that's repeated in one is refused by rule 1 of loading. A record that keeps its unknown members may have any, but one of them that itself comes twice is refused by that rule too.
 - An Int key, data or time is of the wrong type, by rule 1 of loading, if it doesn't fit in an Int or is written as `10.0` or `"10"`. Unlike a count, a very large one such as `"9007199254740993"` may be in quotes.

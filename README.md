@@ -1,5 +1,5 @@
 # lotbag
-A keyed bag of whole quantities that remembers which lot each unit came from. Use it for ingredients, spare parts or a game's resources, where things are counted by kind but each delivery has its own date and details.
+This Stet package is a keyed bag of whole quantities that remembers which lot each unit came from. Use it for ingredients, spare parts or a game's resources, where things are counted by kind but each delivery has its own date and details. You add lots under a key, and withdraw units by age, expiry or preference. Each withdrawal gets a receipt, so you can return units to their lots, or trace where they went.
 
 ## A first program
 Make a program and add the package to it. PATH/TO/LOTBAG is the folder that this file is in.
@@ -47,7 +47,33 @@ cake: 6 taken, 1 returned
 ```
 For a longer program, with dates, a preference, a refusal and a recall, run `stet run demo/main.stet` in the package's folder.
 
-## The bag
+## What's proved
+- **No unit appears or vanishes.** For every lot, the units held, withdrawn and discarded add up to the units received. Its withdrawn units are exactly those still out on receipts, and a key's counts are the sums of its lots'. A lot keeps its key, data and arrival, and only a correction changes its expiry.
+- **No expired lot is chosen.** No receipt has units of a lot that was expired at the withdrawal's time, even after a correction.
+- **A withdrawal is whole, or takes nothing.** One that succeeds gives each need exactly its quantity, from lots of its key, keeping to `single_lot` and `:only`. Its receipt is filed with its time and note, and each lot gives up just what that shows. `withdraw`, `withdraw_all` and `preview` agree on the lines or the refusal.
+- **Lots are used in order,** with the listed ones first. A need takes from a lot only when each one before it is expired, used up or, for `single_lot`, too small.
+- **A withdrawal is refused only when a need can't be met:** its quantity is negative, it lists a lot that isn't under its key, or the earlier needs left too little in the lots that it may use.
+- **A return can't exceed its receipt.** It's refused, and changes nothing, exactly when there's no such receipt, or its quantity is negative or more than the receipt has out of that key or lot. Otherwise the last units taken go back to their own lots, and those are the ones reported. The receipt keeps its time and note, and after `give_back_all` nothing is out on it.
+- **Discards write off just what they should.** `discard` writes off what it's told to, if the lot holds that. `discard_expired` empties every expired lot and reports just those units. Neither changes another lot or a receipt.
+- **A correction changes one expiry, and nothing else,** and returns the old one. It's refused, and changes nothing, exactly when there's no such lot, or a receipt took from the lot at or after the new expiry.
+- **The queries agree with the lots and receipts.** `destinations` gives exactly what reading every receipt in order would. `available` is what a key's unexpired lots hold, `lots` gives just those that hold units, in order, and `keys` gives each key that has had a lot, once.
+- **A loaded bag keeps all of these rules,** whatever text it came from. The lots and receipts that were read are refused exactly when they break one of rules 3 to 8 of loading, and otherwise the bag has just those. A bag's own lots and receipts never break those rules.
+- **No call panics or runs forever,** whatever its arguments, unless the bag outgrows its memory or a key gets to 2^48 lots.
+
+The proofs cover every call for `Bag<Int, Text, Int>` and `Bag<Text, Text, Moment>` (proved.stet). They rely on the claims of std and of the `sorted` package.
+
+## What's only tested
+**It isn't proved that a save gives you your bag back.** That each key, data and time reads back is checked on every save. The rest of that, and these other things, are only tested, mostly against a model that moves one unit at a time:
+- that `save` writes every lot and receipt, that `load` reads just what the text says, and that a loaded bag answers as the original would
+- rules 1 and 2 of loading, which of a text's faults is reported, and which savings are refused
+- which refusal a call gives, and its numbers, ids and message
+- the order of a receipt's lines, of the portions that are reported, and of `keys`
+- the defaults for a need's options, and that a new bag is empty
+- other types of key, data and time, for which indexes and sums are checked at run time
+- the first program and the two recipes
+- that calls stay quick in a large bag
+
+## The calls
 A `Bag<K, Data, Time>` has keys of type K, and keeps a Data of any type with each lot. It has no clock, so you pass it the time, as a `Moment`, a `time.Date`, a turn's number or anything else that's plain and ordered. `Bag<K>` has no data, and uses Moments. **A lot is expired from the very time of its expiry,** so one that's good through the 10th expires on the 11th.
 
 | Call | What it does |
@@ -59,18 +85,18 @@ A `Bag<K, Data, Time>` has keys of type K, and keeps a Data of any type with eac
 | `give_back(receipt, key, quantity)` | Returns units to their lots, the last taken first, and says which lots those were. |
 | `give_back_to_lot(receipt, lot, quantity)` | Returns units to one lot. Use it when you know which lot they came from. |
 | `give_back_all(receipt)` | Returns all that's still out on a receipt. |
-| `discard(lot, quantity)`, `discard_expired(now)` | Write units off. An expired lot's units count as held until then. Units that are returned later are held again: see "Recalling a lot". |
-| `correct_expiry(lot, expires)` | Gives a lot a new expiry, or `none`, and returns the one that it had. See "Correcting an expiry". |
+| `discard(lot, quantity)`, `discard_expired(now)` | Write units off. An expired lot's units count as held until then. |
+| `correct_expiry(lot, expires)` | Gives a lot a new expiry, or `none`, and returns the one that it had. |
 | `destinations(lot)` | Says which receipts took a lot's units, and how many came back. |
 | `available(key, now)` | Says how many units could be withdrawn. |
 | `counts(key)` | Gives the units received, held, withdrawn and discarded. Each lot has `counts` too. |
 | `lots(key, order)` | Lists a key's lots that hold units, even expired ones. |
 | `lot(id)`, `receipt(id)`, `all_lots()`, `all_receipts()`, `keys()` | Look things up. |
-| `save()`, `Bag.load(text)` | Turn a bag into JSON text, and back. See "Saving and loading". |
+| `save()`, `Bag.load(text)` | Turn a bag into JSON text, and back. |
 
-A call that can't be done fails with a `Refusal`, which says why, and changes nothing. The receipt that a withdrawal returns is a copy, so call `receipt(id)` to see later returns. Ids count from 0 in each bag, so only use one with the bag that gave it.
+A call that can't be done changes nothing, and fails with a `Refusal` that says why. The receipt that a withdrawal returns is a copy, so call `receipt(id)` to see later returns. Ids count from 0 in each bag, so only use one with the bag that gave it.
 
-## Choosing lots
+### Choosing lots
 | A need's option | Which lots it uses |
 |-|-|
 | `order: :oldest` | The earliest arrival first. This is the default. |
@@ -79,14 +105,64 @@ A call that can't be done fails with a `Refusal`, which says why, and changes no
 | `choice: :only(ids)` | These lots, as they're listed, and no others. |
 | `single_lot: true` | The first of them that has enough by itself. |
 
-Lots that tie go in the order that they were added.
+Lots that tie go in the order that they were added. Needs are served as they're listed, each from what the earlier ones left. So if a key comes up twice, put the fussier need first, or it can be refused though another order would have worked.
 
-Needs are served as they're listed, each from what the earlier ones left. So if a key comes up twice, put the fussier need first, or it can be refused though another order would have worked.
+### Correcting an expiry
+You can give any lot an earlier expiry, a later one or none, even if it has expired or holds nothing. Its units then go by the new expiry, and so do those that are returned to it.
 
-## Using the cheapest lots first
-To prefer lots by their data, rank them yourself. For a few lots, you can list them all, as in `pantry.lots("flour").sorted_by(lot => lot.data.price).map(lot => lot.id)`. But **every listed lot is checked on every call,** even if it isn't needed (see "Accepted costs").
+**The new expiry has to be after each withdrawal from that lot,** even one that has been returned, since no receipt may show an expired lot. The refusal, `:expiry_too_early(lot, receipt)`, names the lot's receipt with the latest time, so any expiry after that receipt's `at` will do. To stop a lot's use sooner, see "Recalling a lot".
 
-With many lots, keep a ranking for each key, and list just the lots that this withdrawal needs. That takes well under a second for the same job, even if withdrawals span lots.
+So check the times that you pass. **A withdrawal with a mistyped late time bars every expiry up to that time, for good,** for each lot that it took from. After one on day 5000, those lots can't be made to expire before day 5001.
+
+### Saving and loading
+`save` returns JSON text for you to store, and changes nothing. `Bag<Text, Text, Int>.load(text)` makes a bag that carries on where the saved one stopped, with the same ids, and discards nothing. Both need the keys, data and times to be `Json`, as text, numbers, dates, moments and `()` are, and your own records can be. JSON that you keep unread, in a `RawJson` or among a record's `json.Unknown` members, may repeat names and have any depth, and loads just as the save has it.
+
+A text that `save` returns loads as the same type of bag. If a value couldn't be read back, `save` fails with a `SaveRefusal` instead, which names the first such lot and its part, or else the first such receipt. These can't be saved:
+- a `Tree` that's over 100 levels deep, or a value of a type that contains itself and is nested past JSON's limit of 256 levels
+- a key or a time that doesn't read back as an equal value, such as one with a field that its JSON skips
+- data that doesn't read back as a value with the same JSON (what that JSON leaves out is lost without a refusal)
+- an expiry that's written as `null`, which would load as no expiry
+
+If only a lot's expiry is at fault, a correction mends that. Any other such value bars every later save, since lots and receipts can't be removed. To try a doubtful value, first save a new bag that has only that.
+
+## Costs
+With half a million lots under one key, an add, a small withdrawal, a return or a correction takes a few microseconds. Keys and lots that hold nothing don't slow a call down, and nor do earlier receipts, even in a correction. A withdrawal or preview that asks for more than a key has is refused without going through the usable lots. Saving and loading take time in proportion to the text, which is about a second for both with 200,000 lots and 200,000 receipts.
+
+The bag lives in memory, and never forgets a lot or a receipt. Half a million of each take about 320 MB.
+
+### Accepted costs
+The package's owner has accepted these costs, as well as that of a mistyped time (see "Correcting an expiry"). A job that keeps meeting one of the first five takes time that grows with the square of its size.
+- **Expired lots.** A withdrawal and `available` step over their key's expired lots until those are discarded, which takes 4 to 10 seconds for 40,000 calls while they pile up. The quick way to use the cheapest lots calls `available`, so it's slowed too: with 20,000 expired lots, 13,000 withdrawals take 2.5 seconds. So call `discard_expired` now and then, which only looks at the lots that have expired.
+- **Long lists.** Every lot that a need lists is checked on every call. Using up 40,000 lots one at a time takes 27 seconds if each call lists them all, and 46 if it ranks them too.
+- **Single lots.** A `single_lot` need steps over the lots that are too small, or that earlier needs used up. So 40,000 withdrawals take 4 to 10 seconds if each leaves a remnant too small for the next, and 18 if they're refused. One withdrawal does that again for each different quantity, which takes 9 seconds for 40,000 quantities and 80 for 100,000.
+- **Refusals after other needs.** A withdrawal that has a `single_lot` or `:only` need may go through the earlier needs' lots before it's refused. If some key has too little in all, it does so only for the earlier needs that share that need's key.
+- **Large receipts.** A return looks at each line of its receipt, so returning 40,000 lines one key or one lot at a time takes 4 to 10 seconds.
+- **Long keys.** A key's size has no limit, and each line of a receipt has its own copy. A key of 10 KB on 100,000 lines takes 1 GB, in a bag or when it's loaded, so a hostile text could use up the memory.
+- **Long notes.** `destinations` copies a receipt's note for each of its lines, so a note of 10 KB on 100,000 lines takes 1 GB too.
+
+## Recipes
+### Recalling a lot
+Discarding a lot once doesn't stop its use, since **units that are returned later are held again, and can be handed out.** So a recall has to go on for as long as units can come back.
+1. Keep a `Set<LotId>` of the recalled lots, and add this one. The bag's save doesn't have that set, so store it with the save.
+2. Call `discard_recalled`, below. `destinations(lot)` then says who has the rest.
+3. When that lot's units come back, return them with `give_back_to_lot`. `give_back` goes by the receipt's last lines, and may put them in a lot that's still in use.
+4. After **every** return, of any kind, call `discard_recalled` again before anything is withdrawn.
+
+```stet
+import local/lotbag { Bag, LotId }
+
+type Pantry = Bag<Text, Text, Int>
+
+// Call this when you recall a lot, and again after every return.
+pub fn discard_recalled(edit pantry: Pantry, recalled: Set<LotId>) {
+  for id in recalled {
+    pantry.discard(id, pantry.lot(id)?.counts.held else panic("the id came from this pantry"))
+  }
+}
+```
+
+### Using the cheapest lots first
+To prefer lots by their data, rank them yourself. For a few lots, you can list them all, as in `pantry.lots("flour").sorted_by(lot => lot.data.price).map(lot => lot.id)`. A long list is slow, so with many lots, keep a ranking for each key, and list just those that this withdrawal needs. That uses up 40,000 lots in well under a second, so long as you discard the expired ones (see "Accepted costs").
 ```stet
 import local/lotbag { Bag, Lot, LotId, Receipt }
 import sorted { SortedSet }
@@ -122,58 +198,8 @@ pub fn withdraw_cheapest(
 ```
 Start from `Ranking.new()`, and `rank` each of `shop.lots(key)`, as you also do after loading. From then on, `rank` a lot whenever you add it, return units to it or correct its expiry. Ranking one twice does no harm, and one that's missed is only used after the others. Lots drop out of the ranking once they've expired, so rank them all again if `now` ever goes back.
 
-## Correcting an expiry
-```stet
-pantry.correct_expiry(brook, 26)    // It's been frozen. This returns 6.
-pantry.correct_expiry(brook, none)  // It never expires. This returns 26.
-pantry.correct_expiry(brook, 3)     // This is refused, since the cake took from it on day 3.
-```
-A correction moves no units, and needs no time. From then on the lot goes by its new expiry in every call and in a save, and so do units that are returned to it. The new expiry may be earlier or later, and the lot may have expired, or hold nothing. Discarded units stay discarded.
-
-**The new expiry has to be after each withdrawal from that lot,** even one that has been returned. Otherwise a receipt would show units of an expired lot, and the save wouldn't load (rule 7 of loading). The refusal is `:expiry_too_early(lot, receipt)`. It names the lot's receipt with the latest time, so any expiry after that receipt's `at` will do. To stop a lot's use sooner than that, recall it. Discarding it once isn't enough, since **units that are returned later are held again, and can be handed out.**
-
-So check the times that you pass. **A withdrawal with a mistyped late time bars every expiry up to that time, for good,** for each lot that it took from, even once it's returned. After one on day 5000, those lots can't be made to expire before day 5001.
-
-## Recalling a lot
-The bag doesn't know why you discard. Returned units are held again even in a lot that you've emptied, so a recall has to go on for as long as units can come back.
-1. Keep a `Set<LotId>` of the recalled lots, and add this one. The bag's save doesn't have that set, so store it with the save.
-2. Call `discard_recalled`, below. `destinations(lot)` then says who has the rest.
-3. When that lot's units come back, return them with `give_back_to_lot`. `give_back` goes by the receipt's last lines, and may put them in a lot that's still in use.
-4. After **every** return, of any kind, call `discard_recalled` again before anything is withdrawn.
-
-```stet
-import local/lotbag { Bag, LotId }
-
-type Pantry = Bag<Text, Text, Int>
-
-// Call this when you recall a lot, and again after every return.
-pub fn discard_recalled(edit pantry: Pantry, recalled: Set<LotId>) {
-  for id in recalled {
-    pantry.discard(id, pantry.lot(id)?.counts.held else panic("the id came from this pantry"))
-  }
-}
-```
-
-## Saving and loading
-```stet
-io.save("pantry.json", pantry.save())
-
-// The next day:
-var pantry = Bag<Text, Text, Int>.load(io.read("pantry.json"))
-```
-`save` returns JSON text for you to store, and changes nothing. `load` makes a new bag that carries on where that one stopped, with the same ids. It needs no time, and discards nothing.
-
-They work for any bag whose keys, data and times are `Json`, such as text, numbers, dates, moments, `()` and your own records. For other bags, a call of either doesn't compile. JSON that you keep unread, in a `RawJson` or among a record's `json.Unknown` members, may repeat names and have any depth. It loads just as the save has it, though `json.encode` writes a `RawJson` without its spacing.
-
-**A text that `save` returns loads as the same type of bag,** since it reads back each key, data and time as it writes them. If one can't be read back, it fails with a `SaveRefusal`, and you get no text to put over your last save. The refusal names the first such lot, as `:unreadable_lot(lot, part)`, or else the first such receipt, as `:unreadable_receipt(receipt)`. These can't be saved:
-- a `Tree` that's over 100 levels deep, or a value of a type that contains itself and is nested past JSON's limit of 256 levels
-- a key or a time that doesn't read back as an equal value, such as one with a field that its JSON skips
-- data that doesn't read back as a value with the same JSON. Data needn't have `==`, so what its own JSON leaves out, such as a skipped field, isn't missed, and isn't saved.
-- an expiry that's written as `null`, which would load as no expiry
-
-A bag never forgets a lot, so one that can't be saved bars every later save. To try a doubtful value, first save a new bag that has only that.
-
-This is the save of the first example's pantry. The real one has no spaces or line breaks between its members.
+## The saved form
+This is the save of the first program's pantry. The real one has no spaces or line breaks between its members.
 ```json
 {"version":1,
  "lots":[
@@ -192,7 +218,7 @@ This is the save of the first example's pantry. The real one has no spaces or li
 - A lot that never expires has no `expires`. Every other member is needed.
 - Ids, counts and a line's numbers are integers that fit in an Int, with no point, exponent or quotes.
 
-When loading, members may come in any order, with any spacing, and `expires` may be null. A text that breaks one of these rules fails with a `LoadRefusal`, and nothing is repaired. Anything else loads, so another program can write your opening stock. Its receipts needn't use the lots in any order, and its times may be out of order.
+When loading, members may come in any order, with any spacing, and `expires` may be null. A text that breaks one of these **rules of loading** fails with a `LoadRefusal`, and nothing is repaired. Anything else loads, so another program can write your opening stock. Its receipts needn't use the lots in any order, and its times may be out of order.
 
 | `rule()` | A text is refused if | `LoadRefusal` |
 |-|-|-|
@@ -205,49 +231,9 @@ When loading, members may come in any order, with any spacing, and `expires` may
 | 7 | A receipt takes more from a lot than that lot received, or takes from a lot that had expired at the receipt's time. | `:bad_line(receipt, line, fault)` |
 | 8 | A lot's withdrawn units aren't just those still out on the receipts. | `:bad_lot(lot, fault)` |
 
-A lot, a receipt or a line is given by its place in the text, from 0. A `LotFault` or a `LineFault` has a case for each thing that can be wrong (load_refusal.stet), and the message says all of that, as in "receipt 0, line 2: there's no such lot". Of several faults you get the first, looking at the lots in order (3, 4), then the receipts in order (3, 5, 6, 7), then rule 8 by lot.
+A lot, a receipt or a line is given by its place in the text, from 0, as in the message "receipt 0, line 2: there's no such lot". load_refusal.stet has a case for each fault. Of several you get the first, looking at the lots in order (rules 3 and 4), then the receipts in order (3, 5, 6 and 7), and then rule 8 by lot.
 
-## Costs
-With half a million lots under one key, an add, a small withdrawal, a return or a correction takes a few microseconds. Keys and lots that hold nothing don't slow a call down, and nor do other receipts. A withdrawal that asks for more than a key has is refused without going through the usable lots. Saving and loading take time in proportion to the text, which is about a second for both with 200,000 lots and 200,000 receipts.
+## Working on the package
+lotbag.stet has the public calls, proofs/ has the definitions that each module's claims use, and NOTES.md has the finer rules.
 
-The bag lives in memory, and never forgets a lot or a receipt. Half a million of each take about 320 MB.
-
-### Accepted costs
-These are known, and the package's owner has accepted them. A job that keeps meeting one of the first five takes time that grows with the square of its size.
-- **Expired lots.** A withdrawal and `available` step over their key's expired lots until those are discarded, which takes 4 to 10 seconds for 40,000 calls while they pile up. So call `discard_expired` now and then, which only looks at the lots that have expired.
-- **Long lists.** Every lot that a need lists is checked on every call. Using up 40,000 lots one at a time takes 27 seconds if each call lists them all, and 46 if it ranks them too.
-- **Single lots.** A `single_lot` need steps over the lots that are too small. So 40,000 withdrawals take 4 to 10 seconds if each leaves a remnant too small for the next, and 18 if they're refused. One withdrawal does that again for each different quantity, which takes 9 seconds for 40,000 quantities and 80 for 100,000.
-- **Refusals after other needs.** A withdrawal that has a `single_lot` or `:only` need may go through the earlier needs' lots before it's refused. If some key has too little in all, it does so only for earlier needs of the same key as that need.
-- **Large receipts.** A return looks at each line of its receipt, so returning 40,000 lines one key or one lot at a time takes 4 to 10 seconds.
-- **Long keys.** A key's size has no limit, and each line of a receipt has its own copy. A key of 10 KB on 100,000 lines takes 1 GB, in a bag or when it's loaded, so a hostile text could use up the memory.
-- **Long notes.** `destinations` copies a receipt's note for each of its lines, so a note of 10 KB on 100,000 lines takes 1 GB too.
-
-## What's proved
-- **No unit appears or vanishes.** For every lot, the units held, withdrawn and discarded add up to the units received. Its withdrawn units are exactly those still out on receipts, and a key's counts are the sums of its lots'. A lot keeps the key, data and arrival that it was added with, and only a correction changes its expiry.
-- **No expired lot is chosen.** No receipt has units of a lot that was expired at the time given for the withdrawal.
-- **A withdrawal is whole, or takes nothing.** One that succeeds gives each need exactly its quantity, from lots of its key, keeping to `single_lot` and `:only`. Its receipt is filed with its time and note, and each lot gives up just what that shows. `withdraw` does exactly what `withdraw_all` does for one need, and both get the lines or the refusal that `preview` gave.
-- **Lots are used in order,** with the listed ones first. A need takes from a lot only when each one before it is expired, used up or, for `single_lot`, too small.
-- **A withdrawal is refused only when a need can't be met:** its quantity is negative, it lists a lot that isn't under its key, or the earlier needs left too little in the lots that it may use.
-- **A return can't exceed its receipt.** It's refused exactly when there's no such receipt, or its quantity is negative or more than the receipt has out of that key or lot. It then changes nothing. Otherwise it comes off the last lines for that key or lot first, each unit goes back to the lot that it came from, and the portions reported are the units that moved. The receipt keeps its time and note. After `give_back_all`, nothing is out on it.
-- **Discards write off just what they should.** `discard` writes off what it's told to, and only units that the lot holds. `discard_expired` empties every expired lot, reports just those units, and leaves the other lots and the receipts alone.
-- **A correction changes one expiry, and nothing else.** It returns the expiry that the lot had, and leaves the rest of that lot, every other lot and every receipt as they were. No unit of the lot is then handed out at or after its new expiry. It's refused exactly when there's no such lot, or a receipt took from the lot at or after the new expiry, and it then changes nothing.
-- **A recall leaves nothing out.** `destinations` gives exactly what reading every line of every receipt would, in that order.
-- **The other queries agree with the lots.** `available` is what a key's unexpired lots hold, `lots` lists just those that hold units, in order, and `keys` lists each key that has had a lot, once.
-- **A loaded bag is like any other,** whatever text it came from: its units add up, no receipt has units of a lot that had expired, and every later call keeps the rules above. The lots and receipts that were read are refused exactly when they break one of rules 3 to 8 of loading. Otherwise the bag has just those.
-- **A bag's own lots and receipts never break rules 3 to 8 of loading,** whatever you've done with it.
-- **No call on a bag panics or runs forever,** whatever its arguments or the text that's loaded, unless the bag outgrows its memory or a key gets to 2^48 lots.
-
-**It isn't proved that a save gives you your bag back.** That `save` writes every lot and receipt correctly, and that `load` reads just what the text says, are only tested. That each key, data and time reads back is checked on every save.
-
-The proofs cover every call for two kinds of bag, `Bag<Int, Text, Int>` and `Bag<Text, Text, Moment>` (proved.stet). They rely on the claims of std and of the `sorted` package. If you run `stet prove`, it says "Not proved" of the lines that the demo doesn't call. That's only about the demo's kind of bag, and `stet prove proved.stet` covers those lines.
-
-The rest is only tested, mostly against a model that moves one unit at a time:
-- which refusal a call gives, and its numbers, ids and message
-- the order of a receipt's lines, of the portions that are reported, and of `keys`
-- the defaults for a need's options, and that a new bag is empty
-- rules 1 and 2 of loading
-- that a loaded bag answers every later call just as the original would
-- which of a text's faults is reported, and which savings are refused
-- the steps for a recall, and the quick way to use the cheapest lots (demo/recall.stet and demo/cheapest.stet)
-- other types of key, data and time, for which indexes and sums are checked at run time
-- that a call isn't slowed by empty keys and lots, or by other receipts, nor a refusal by its key's usable lots, nor a correction by any other lot or by its own lot's withdrawals (test/growth.stet and test/large.stet), and the time that saving and loading take (test/large_save.stet)
+Run `stet test --scripts` for the tests, and `stet prove` for the proofs. Where that says "Not proved" of lines that the demo doesn't call, it's only about the demo's kind of bag, and `stet prove proved.stet` covers those lines.
