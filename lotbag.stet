@@ -83,7 +83,10 @@ pub fn Bag.add(
 
   id = @ledger.add(key, units, data, arrived, expires)
   @shelves.reshelve(@ledger.lots[Int(id)])
-  prove @shelves.have_dated(@ledger.lots)  // The shelves' agreement is slow to prove in one piece.
+
+  // The shelves' agreement is slow to prove in one piece.
+  prove @shelves.have_only(@ledger.lots)
+  prove @shelves.have_dated(@ledger.lots)
   id
 }
 
