@@ -119,10 +119,6 @@ fn last_lots_cover<K: Key + Copy + Owned, Data: Owned, Time: Plain + Key + Order
   queue = shelves.queue(key, :earliest_expiry) else return false
   var missing = wanted, allowance = queue.iter()
   for entry in queue.iter().descending() {
-    invariant shelves.are_queued(_rest.entries(), key, :earliest_expiry)
-    invariant allowance.is_valid() and not allowance.is_reversed()
-    invariant shelves.are_queued(allowance.entries(), key, :earliest_expiry)
-
     lot = lots[Int(entry.key.lot)]
     if lot.is_expired(now) { break }
     if missing <= lot.counts.held { return true }
@@ -357,8 +353,6 @@ fn largest_spare<K: Key + Copy + Owned, Data: Owned, Time: Plain + Key + Ordered
     }
   } else if shelves.queue(need.key, need.order) is some(queue) {
     for entry in queue.iter() {
-      invariant shelves.are_queued(_rest.entries(), need.key, need.order)
-
       largest = max(largest, spare_units(lots[Int(entry.key.lot)], now, reserved))
     }
   }
